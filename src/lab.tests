@@ -1,0 +1,19 @@
+// Steps that the scenes share. A scene runs the real server on a simulated network, disk and clock.
+import json
+import server/scenarios { Reply, TestClient, anonymous, as_user }
+import ./main
+
+pub fn with_server(scene: fn()) {
+  scenarios.run(main.main, settings: ["ADMIN_NAME=root", "ADMIN_PASSWORD=root password"], scene)
+}
+
+pub fn log_in(name: Str) -> TestClient {
+  login = json.object().put("name", name).put("password", "{name} password").finish()
+  as_user(name).with_login(anonymous().post("/login", login))
+}
+
+// The grace period is an hour.
+pub fn set_limits(admin: TestClient, user: Str, rearm: Int, soft: Int, hard: Int) -> Reply {
+  levels = json.object().put("rearm_bytes", rearm).put("soft_bytes", soft).put("hard_bytes", hard)
+  admin.put("/users/{user}", levels.put("grace_seconds", 3_600).finish())
+}
