@@ -1,7 +1,7 @@
 // The stored data, and the rules that every change to it has to follow.
 import server/saved_state { Tx }
 import server/store
-import ./quota { Limits }
+import ./quota { Limits, Quota }
 
 pub const admin_role = 1
 pub const max_users = 10_000
@@ -15,10 +15,16 @@ fn is_name(text: Str) -> Bool {
   1 <= text.size <= 64 and text.bytes.all(c => name_characters.has(c))
 }
 
-pub type State { pub quotas: store.Table<Text, Limits> = store.Table() }
+pub type State { pub quotas: store.Table<Text, Quota> = store.Table() }
 pub State is store.Tables
 
 pub const database = saved_state.Database<State>.new()
+
+// Adds the user if they're new.
+pub fn State.set_limits(edit self, tx: Tx, user: Name, limits: Limits) {
+  quota = @quotas.get(user) else Quota(limits)
+  @quotas.put(user, quota.updated(limits, quota.used_bytes, tx.now))
+}
 
 pub State is saved_state.Stored {
   keeps_members = true
@@ -28,7 +34,7 @@ pub State is saved_state.Stored {
     State { quotas } = after  // A new table won't compile until it's listed here.
     by_admin = tx.role >= admin_role
 
-    limits_kept = quotas.all_changes(before.quotas, (_, was, now) => was == now)
+    limits_kept = quotas.all_changes(before.quotas, (_, was, now) => was?.limits == now?.limits)
     tx.guard_rule("only an admin changes limits", by_admin or limits_kept)
 
     tx.guard_rule(

@@ -13,9 +13,9 @@ pub fn add_routes(edit router: http.Router<Text>) {
 data UserView is Json { user: Text, limits: Limits }
 
 fn set_limits(admin: Staff<Text>, request: Request, user: Name, limits: Limits) -> Response {
-  database.write(request, admin, (state, _) => {
+  database.write(request, admin, (state, tx) => {
     status: u16 = if state.quotas.has(user) { 200 } else { 201 }
-    state.quotas.put(user, limits)
+    state.set_limits(tx, user, limits)
     http.json_of(status, UserView { user, limits })
   })
 }

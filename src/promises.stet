@@ -1,0 +1,63 @@
+// What a user can count on over any run of reports and changes of limits. These are only proved,
+// and never run.
+import ./quota { Limits, Quota, Usage }
+
+pub data Reading { limits: Limits, used_bytes: Usage, at: Moment }
+
+spec fn replayed(start: Quota, readings: [Reading]) -> Quota {
+  last = readings.last() else return start
+  replayed(start, readings[..readings.size - 1]).updated(last.limits, last.used_bytes, last.at)
+}
+
+spec fn warning_count(start: Quota, readings: [Reading]) -> Int {
+  if readings.size == 0 { return 0 }
+  earlier = readings[..readings.size - 1]
+  is_warned = replayed(start, readings).has_crossed_since(replayed(start, earlier))
+  warning_count(start, earlier) + if is_warned { 1 } else { 0 }
+}
+
+// However long usage hovers without going below the rearm level, it earns one warning if it ever
+// goes above soft, and it can't win a later deadline.
+pub proof fn hovering_warns_once(start: Quota, readings: [Reading]) {
+  require every reading in readings { reading.used_bytes >= reading.limits.rearm_bytes }
+
+  claim if start.grace_deadline is not none {
+    warning_count(start, readings) == 0
+      and replayed(start, readings).grace_deadline == start.grace_deadline
+  }
+
+  claim if start.grace_deadline is none {
+    if any reading in readings { reading.used_bytes > reading.limits.soft_bytes } {
+      warning_count(start, readings) == 1 and replayed(start, readings).grace_deadline is not none
+    } else {
+      warning_count(start, readings) == 0 and replayed(start, readings).grace_deadline is none
+    }
+  }
+
+  if readings.size > 0 { hovering_warns_once(start, readings[..readings.size - 1]) }
+}
+
+// Nobody is warned who isn't above their soft limit.
+pub proof fn no_false_alarm(quota: Quota, reading: Reading) {
+  require reading.used_bytes <= reading.limits.soft_bytes
+
+  claim not quota.updated(reading.limits, reading.used_bytes, reading.at).has_crossed_since(quota)
+}
+
+// Getting under soft lets a user write again, whatever came before.
+pub proof fn cleaning_up_unblocks(quota: Quota, used_bytes: Usage, at: Moment, now: Moment) {
+  require used_bytes < quota.limits.soft_bytes
+
+  claim quota.updated(quota.limits, used_bytes, at).may_write(now)
+}
+
+// Getting under the rearm level earns a new warning and a whole new grace period next time.
+pub proof fn rearming_starts_afresh(quota: Quota, low: Reading, high: Reading, now: Moment) {
+  require low.used_bytes < low.limits.rearm_bytes
+  require high.limits.soft_bytes < high.used_bytes < high.limits.hard_bytes
+
+  spec rearmed = replayed(quota, [low])
+  spec crossed = rearmed.updated(high.limits, high.used_bytes, high.at)
+  claim crossed.has_crossed_since(rearmed)
+  claim crossed.may_write(now) == (now < high.at + Duration.from_seconds(high.limits.grace_seconds))
+}
