@@ -17,3 +17,12 @@ pub fn set_limits(admin: TestClient, user: Str, rearm: Int, soft: Int, hard: Int
   levels = json.object().put("rearm_bytes", rearm).put("soft_bytes", soft).put("hard_bytes", hard)
   admin.put("/users/{user}", levels.put("grace_seconds", 3_600).finish())
 }
+
+pub fn add_key(admin: TestClient, server: Str) -> Reply {
+  admin.post("/servers/{server}/keys", `{"password":"root password"}`)
+}
+
+// Returns a client that signs in as that file server.
+pub fn add_server(admin: TestClient, server: Str) -> TestClient {
+  as_user(server).with_login(add_key(admin, server), token_at: "key")
+}

@@ -1,0 +1,32 @@
+import server/scenarios
+import ./lab { log_in, with_server }
+
+test "a key is shown once, and is listed until it's revoked" with scenarios {
+  with_server(() => {
+    admin = log_in("root")
+    (first, second) = (lab.add_key(admin, "fs1"), lab.add_key(admin, "fs1"))
+    listed = admin.get("/servers")
+    expect listed.int_at("servers.size") == 1 and listed.int_at("servers.0.keys.size") == 2
+    expect not listed.contains(first.text_at("key"))
+
+    expect admin.delete("/servers/fs2/keys/{first.text_at("id")}").status() == 404
+    expect admin.delete("/servers/fs1/keys/{first.text_at("id")}").status() == 204
+    expect admin.get("/servers").text_at("servers.0.keys.0.id") == second.text_at("id")
+  })
+}
+
+test "making a key takes the admin's password" with scenarios {
+  with_server(() => {
+    admin = log_in("root")
+    expect admin.post("/servers/fs1/keys", `{"password":"a wrong guess"}`).status() == 403
+    expect admin.get("/servers").int_at("servers.size") == 0
+  })
+}
+
+test "a file server's key can't do an admin's work" with scenarios {
+  with_server(() => {
+    fs1 = lab.add_server(log_in("root"), "fs1")
+    expect lab.set_limits(fs1, "ann", 80, 100, 200).status() == 401
+    expect lab.add_key(fs1, "fs2").status() == 401
+  })
+}
