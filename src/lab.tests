@@ -1,6 +1,6 @@
 // Steps that the scenes share. A scene runs the real server on a simulated network, disk and clock.
 import json
-import server/scenarios { Reply, TestClient, anonymous, as_user }
+import server/scenarios { Reply, TestClient, anonymous, as_user, checkpoint }
 import ./main
 
 pub fn with_server(scene: fn()) {
@@ -25,4 +25,15 @@ pub fn add_key(admin: TestClient, server: Str) -> Reply {
 // Returns a client that signs in as that file server.
 pub fn add_server(admin: TestClient, server: Str) -> TestClient {
   as_user(server).with_login(add_key(admin, server), token_at: "key")
+}
+
+pub fn now() -> Moment { Moment.from_ms(checkpoint().at) }
+
+pub fn report(server: TestClient, user: Str, bytes: Int, at: Moment? = none) -> Reply {
+  body = json.object().put("measured_at", "{at else now()}")
+  server.post("/reports", body.object("used_bytes", json.object().put(user, bytes)).finish())
+}
+
+pub fn standing(server: TestClient, user: Str) -> Text {
+  server.get("/decisions/{user}").text_at("standing")
 }

@@ -9,12 +9,14 @@ import server/http
 import server/members
 import server/saved_state
 import ./accounts
+import ./reports
 import ./servers
 import ./state { admin_role, database }
 import ./users
 
 fn add_routes(edit router: http.Router<Text>) {
   accounts.add_routes(edit router)
+  reports.add_routes(edit router)
   servers.add_routes(edit router)
   users.add_routes(edit router)
   router.health("/healthz", () => true)

@@ -1,7 +1,7 @@
 // The stored data, and the rules that every change to it has to follow.
 import server/saved_state { Tx }
 import server/store
-import ./quota { Limits, Quota }
+import ./quota { ByteCount, Limits, Quota, Usage }
 
 pub const admin_role = 1
 const max_users = 10_000
@@ -18,8 +18,12 @@ fn is_name(text: Str) -> Bool {
 
 pub data FileServer { last_report_at: Moment? = none }
 
+// How much one user has on one file server, and when that was measured, by that server's clock.
+pub data Figure { bytes: ByteCount, measured_at: Moment }
+
 pub type State {
-  pub quotas: store.Table<Text, Quota> = store.Table(),  // by user
+  pub readonly quotas: store.Table<Text, Quota> = store.Table(),            // by user
+  pub readonly figures: store.Table<(Text, Text), Figure> = store.Table(),  // by user and server
   pub servers: store.Table<Text, FileServer> = store.Table(),
 }
 
@@ -27,10 +31,33 @@ pub State is store.Tables
 
 pub const database = saved_state.Database<State>.new()
 
+// The user has to have a quota.
+pub fn State.quota_of(self, user: Str) -> Quota {
+  @quotas.get(user) else panic("the user has a quota")
+}
+
 // Adds the user if they're new.
 pub fn State.set_limits(edit self, tx: Tx, user: Name, limits: Limits) {
   quota = @quotas.get(user) else Quota(limits)
   @quotas.put(user, quota.updated(limits, quota.used_bytes, tx.now))
+}
+
+// Returns false, and changes nothing, if the server has already sent a newer figure. Of two with
+// the same time, the later to arrive wins, since a server may only count whole seconds.
+pub fn State.record_figure(edit self, tx: Tx, user: Str, server: Str, figure: Figure) -> Bool {
+  previous = @figures.get((user, server))
+  if previous is some(known) and known.measured_at > figure.measured_at { return false }
+  @figures.put((user, server), figure)
+  if previous?.bytes != some(figure.bytes) { @recount(tx, user) }
+  true
+}
+
+// Call this whenever a user's figures have changed.
+fn State.recount(edit self, tx: Tx, user: Str) {
+  var used_bytes: Usage = 0  // `max_servers` of the largest figure fit in an Int.
+  for row in @figures.all().under(user) { used_bytes += row.value().bytes }
+  quota = @quota_of(user)
+  @quotas.put(user, quota.updated(quota.limits, used_bytes, tx.now))
 }
 
 pub State is saved_state.Stored {
@@ -38,11 +65,21 @@ pub State is saved_state.Stored {
 
   // This runs after every change, whichever route made it. If a rule is broken, nothing is saved.
   fn rules(before: State, after: State, edit tx: Tx) {
-    State { quotas, servers } = after  // A new table won't compile until it's listed here.
+    State { quotas, figures, servers } = after  // A new table won't compile until it's listed here.
     by_admin = tx.role >= admin_role
 
     limits_kept = quotas.all_changes(before.quotas, (_, was, now) => was?.limits == now?.limits)
     tx.guard_rule("only an admin changes limits", by_admin or limits_kept)
+
+    in_order = figures.all_changes(before.figures, (_, was, now) => {
+      if was is some(earlier) and now is some(later) {
+        earlier.measured_at <= later.measured_at
+      } else {
+        true
+      }
+    })
+
+    tx.guard_rule("an older figure never replaces a newer one", in_order)
 
     tx.guard_rule(
       "there are at most 10,000 users",

@@ -1,0 +1,75 @@
+// The routes that file servers call, to report usage and to ask who may write.
+import error
+import json { Json }
+import server/api_keys
+import server/http { Request, Response, SignedIn }
+import server/verbs { Verbs }
+import ./quota { ByteCount, Quota, Standing }
+import ./state { database, Figure, FileServer, Name }
+
+// A figure from further ahead than this would shut out the true ones that follow it.
+const max_clock_lead = 5m
+
+pub fn add_routes(edit router: http.Router<Text>) {
+  // The body has room for every user, each with the longest name and figure.
+  options = http.Options { caller_kinds: ["team_key"], max_body: 1 << 20, cpu: 2s }
+  router.with(options, group => {
+    group.write("POST /reports", take_report)
+    group.read("GET /decisions", list_decisions)
+    group.read("GET /decisions/:user", show_decision)
+  })
+}
+
+data Decision is Json { user: Text, may_write: Bool, standing: Standing }
+
+fn decision(user: Str, quota: Quota, now: Moment) -> Decision {
+  claim result.user == user and result.may_write == quota.may_write(now)
+
+  Decision { user, may_write: quota.may_write(now), standing: quota.standing(now) }
+}
+
+// The keys are any text, so that one odd account on a file server doesn't spoil its whole report.
+data Report is Json { measured_at: Moment, used_bytes: Map<Text, ByteCount> }
+
+data Receipt is Json {
+  decisions: List<Decision> = [],
+  unknown: List<Text> = [],   // who has no quota
+  outdated: List<Text> = [],  // whose figure was ignored, because this server has sent a newer one
+}
+
+fn take_report(caller: SignedIn<Text>, request: Request, sent: Report) -> Response {
+  database.write(request, caller, (state, tx) => {
+    server = api_keys.team_of(tx.members, caller) else fail error.forbidden()
+    if sent.measured_at > tx.now + max_clock_lead {
+      fail error.bad_request("measured_at is in the future.", code: "clock_ahead")
+    }
+
+    state.servers.put(server, FileServer { last_report_at: tx.now })
+    var receipt = Receipt {}
+    for user, bytes in sent.used_bytes {
+      if Name.of(user) is none or not state.quotas.has(user) {
+        receipt.unknown.push(user)
+        continue
+      }
+
+      figure = Figure { bytes, measured_at: sent.measured_at }
+      if not state.record_figure(tx, user, server, figure) { receipt.outdated.push(user) }
+      receipt.decisions.push(decision(user, state.quota_of(user), tx.now))
+    }
+
+    http.json_of(200, receipt)
+  })
+}
+
+data Decisions is Json { decisions: List<Decision> }
+
+fn list_decisions(_: SignedIn<Text>, request: Request) -> Decisions {
+  now = Clock.now()
+  database.read(request, state => Decisions {
+    decisions: state.quotas.all().to_list().map(((user, quota)) => decision(user, quota, now)),
+  })
+}
+
+fn show_decision(_: SignedIn<Text>, user: Name) -> Decision {
+  decision(user, error.found(database.state().quotas.get(user)), Clock.now())
+}

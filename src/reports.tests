@@ -1,0 +1,107 @@
+import tasks
+import server/scenarios { TestClient, anonymous, move_clock, power_loss, start }
+import ./lab { log_in, report, standing, with_server }
+
+// Ann's limits are 80, 100 and 200 bytes. The scene gets the admin and two file servers.
+fn with_ann(scene: fn(TestClient, TestClient, TestClient)) {
+  with_server(() => {
+    admin = log_in("root")
+    _ = lab.set_limits(admin, "ann", 80, 100, 200)
+    scene(admin, lab.add_server(admin, "fs1"), lab.add_server(admin, "fs2"))
+  })
+}
+
+test "grace runs out without another report, and a power loss doesn't restart it" with scenarios {
+  with_ann((_, fs1, _) => {
+    expect report(fs1, "ann", 101).json_at("decisions.0")
+      == `{"user":"ann","may_write":true,"standing":"in_grace"}`
+    move_clock(59m)
+    power_loss()
+    start([])
+    expect standing(fs1, "ann") == "in_grace"
+
+    move_clock(1m)
+    expect fs1.get("/decisions").json_at("decisions.0")
+      == `{"user":"ann","may_write":false,"standing":"grace_expired"}`
+    expect report(fs1, "ann", 100).json_at("decisions.0.may_write") == "true"
+    expect report(fs1, "ann", 101).json_at("decisions.0.may_write") == "false"
+  })
+}
+
+test "usage is the sum of each server's latest figure" with scenarios {
+  with_ann((_, fs1, fs2) => {
+    for _ in 0..3 { _ = report(fs1, "ann", 100) }
+    expect standing(fs2, "ann") == "within_quota"
+    _ = report(fs2, "ann", 100)
+    expect standing(fs1, "ann") == "at_hard_limit"
+    _ = report(fs1, "ann", 0)
+    expect standing(fs2, "ann") == "within_quota"
+  })
+}
+
+test "servers that report at the same time are both counted" with scenarios {
+  with_ann((_, fs1, fs2) => {
+    _ = simulate(only: [], () => tasks.map([fs1, fs2], server => report(server, "ann", 100)))
+    expect standing(fs1, "ann") == "at_hard_limit"
+  })
+}
+
+test "a late report is ignored, but only beside its own server's" with scenarios {
+  with_ann((_, fs1, fs2) => {
+    earlier = lab.now() - 1m
+    _ = report(fs1, "ann", 150)
+    late = report(fs1, "ann", 0, earlier)
+    expect late.json_at("outdated") == `["ann"]`
+    expect late.text_at("decisions.0.standing") == "in_grace"
+    expect report(fs2, "ann", 50, earlier).text_at("decisions.0.standing") == "at_hard_limit"
+    expect report(fs2, "ann", 49, earlier).text_at("decisions.0.standing") == "in_grace"
+  })
+}
+
+test "a report from the future or with a bad figure is refused" with scenarios {
+  with_ann((_, fs1, _) => {
+    expect report(fs1, "ann", 150, lab.now() + 6m).text_at("error") == "clock_ahead"
+    expect report(fs1, "ann", -1).status() == 400
+    twice = `{"measured_at":"2027-03-01T09:00:00Z","used_bytes":{"ann":150,"ann":160}}`
+    expect fs1.post("/reports", twice).status() == 400
+    expect standing(fs1, "ann") == "within_quota"
+    expect report(fs1, "ann", 150, lab.now() + 4m).status() == 200
+  })
+}
+
+test "accounts without a quota are named, and don't spoil the report" with scenarios {
+  with_ann((_, fs1, _) => {
+    mixed = `{"measured_at":"2027-03-01T09:00:00Z","used_bytes":{"#1001":5,"ann":150,"bo":5}}`
+    reply = fs1.post("/reports", mixed)
+    expect reply.json_at("unknown") == `["#1001","bo"]` and reply.int_at("decisions.size") == 1
+    expect standing(fs1, "ann") == "in_grace"
+    expect fs1.get("/decisions/bo").status() == 404
+    expect report(fs1, "x".repeat(10_000), 5).int_at("unknown.size") == 1
+  })
+}
+
+test "new limits apply at once, and a longer grace doesn't move a deadline" with scenarios {
+  with_ann((admin, fs1, _) => {
+    _ = report(fs1, "ann", 90)
+    _ = lab.set_limits(admin, "ann", 50, 60, 200)
+    expect standing(fs1, "ann") == "in_grace"
+    _ = admin.put("/users/ann", `{"rearm_bytes":50,"soft_bytes":60,"hard_bytes":200}`)
+    move_clock(1h)
+    expect standing(fs1, "ann") == "grace_expired"
+
+    _ = lab.set_limits(admin, "ann", 91, 100, 200)
+    expect report(fs1, "ann", 101).text_at("decisions.0.standing") == "in_grace"
+  })
+}
+
+test "only a live key may report or ask" with scenarios {
+  with_ann((admin, fs1, _) => {
+    key_id = admin.get("/servers").text_at("servers.0.keys.0.id")
+    _ = admin.delete("/servers/fs1/keys/{key_id}")
+    for client in [anonymous(), admin, fs1] {
+      expect report(client, "ann", 150).status() == 401
+      expect client.get("/decisions").status() == 401
+      expect client.get("/decisions/ann").status() == 401
+    }
+  })
+}
