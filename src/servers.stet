@@ -1,5 +1,6 @@
 // The routes by which an admin manages the file servers and their keys. To server/api_keys, each
 // file server is a team, so its keys outlast the admin who made them, and can be rotated.
+import error
 import json { Json }
 import server/account
 import server/api_keys
@@ -12,6 +13,7 @@ pub fn add_routes(edit router: http.Router<Text>) {
   router.read("GET /servers", list)
   router.with(members.slow, group => { group.write("POST /servers/:server/keys", add_key) })
   router.write("DELETE /servers/:server/keys/:id", revoke_key)
+  router.with(http.Options { cpu: 2s }, group => { group.write("DELETE /servers/:server", retire) })
 }
 
 data ServerView { server: Text, last_report_at: Moment?, keys: List<api_keys.Key> }
@@ -54,6 +56,15 @@ fn add_key(admin: Staff<Text>, request: Request, server: Name, new: NewKey) -> R
 fn revoke_key(admin: Staff<Text>, request: Request, server: Name, id: Str) -> Response {
   database.write(request, admin, (_, tx) => {
     api_keys.revoke(edit tx, :team(server), id)
+    http.empty(204)
+  })
+}
+
+fn retire(admin: Staff<Text>, request: Request, server: Name) -> Response {
+  database.write(request, admin, (state, tx) => {
+    _ = error.found(state.servers.get(server))
+    api_keys.revoke_team_keys(edit tx, server)
+    state.remove_server(tx, server)
     http.empty(204)
   })
 }

@@ -30,3 +30,19 @@ test "a file server's key can't do an admin's work" with scenarios {
     expect lab.add_key(fs1, "fs2").status() == 401
   })
 }
+
+test "retiring a server ends its keys, and frees what users had on it" with scenarios {
+  with_server(() => {
+    admin = log_in("root")
+    _ = lab.set_limits(admin, "ann", 80, 100, 200)
+    (fs1, fs2) = (lab.add_server(admin, "fs1"), lab.add_server(admin, "fs2"))
+    _ = lab.report(fs1, "ann", 190)
+    _ = lab.report(fs2, "ann", 10)
+
+    expect admin.delete("/servers/fs1").status() == 204
+    expect lab.report(fs1, "ann", 190).status() == 401
+    ann = admin.get("/users/ann")
+    expect ann.int_at("used_bytes") == 10 and ann.json_at("grace_deadline") == "null"
+    expect admin.delete("/servers/fs1").status() == 404
+  })
+}

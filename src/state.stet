@@ -52,6 +52,21 @@ pub fn State.record_figure(edit self, tx: Tx, user: Str, server: Str, figure: Fi
   true
 }
 
+pub fn State.remove_user(edit self, user: Str) {
+  @quotas.remove(user)
+  _ = @figures.remove_range(:under(user))
+}
+
+// What users had on that server no longer counts against them.
+pub fn State.remove_server(edit self, tx: Tx, server: Str) {
+  @servers.remove(server)
+  for user in @quotas.all().keys() {
+    if not @figures.has((user, server)) { continue }
+    @figures.remove((user, server))
+    @recount(tx, user)
+  }
+}
+
 // Call this whenever a user's figures have changed.
 fn State.recount(edit self, tx: Tx, user: Str) {
   var used_bytes: Usage = 0  // `max_servers` of the largest figure fit in an Int.

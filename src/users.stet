@@ -1,21 +1,78 @@
-// The routes by which an admin gives users their quotas.
+// The routes by which an admin manages users and their quotas.
+import error
 import json { Json }
 import server/http { Request, Response, Staff }
 import server/verbs { Verbs }
-import ./quota { Limits }
-import ./state { database, Name }
+import ./quota { Limits, Standing }
+import ./state { database, Name, State }
 
 pub fn add_routes(edit router: http.Router<Text>) {
+  router.read("GET /users", list)
+  router.read("GET /users/:user", show)
+
   // allow(mass-assignment): an admin sets every field of Limits.
   router.write("PUT /users/:user", set_limits)
+  router.write("DELETE /users/:user", remove)
 }
 
-data UserView is Json { user: Text, limits: Limits }
+data FigureView { server: Text, used_bytes: Int, measured_at: Moment }
+
+pub data UserView {
+  user: Text,
+  limits: Limits,
+  used_bytes: Int,
+  may_write: Bool,
+  standing: Standing,
+  grace_deadline: Moment?,
+  servers: List<FigureView>,
+}
+
+pub UserView is Json { writes_null = true }
+
+// Fails with 404 if there's no such user.
+pub fn view(state: State, user: Str, now: Moment) -> UserView {
+  quota = error.found(state.quotas.get(user))
+  UserView {
+    user,
+    limits: quota.limits,
+    used_bytes: quota.used_bytes,
+    may_write: quota.may_write(now),
+    standing: quota.standing(now),
+    grace_deadline: quota.grace_deadline,
+    servers: state.figures.all().under(user).to_list().map((((_, server), figure)) => {
+      FigureView { server, used_bytes: figure.bytes, measured_at: figure.measured_at }
+    }),
+  }
+}
+
+type PageSize = Int where 1 <= it <= 200
+data Wanted is http.Query { from: Text = "", limit: PageSize = 50 }
+
+data UserPage { users: List<UserView>, next: Text? }
+UserPage is Json { writes_null = true }
+
+fn list(_: Staff<Text>, request: Request, wanted: Wanted) -> UserPage {
+  now = Clock.now()
+  database.read(request, state => {
+    page = state.quotas.all().page(wanted.from, wanted.limit, (user, _) => view(state, user, now))
+    UserPage { users: page.items, next: page.next }
+  })
+}
+
+fn show(_: Staff<Text>, user: Name) -> UserView { view(database.state(), user, Clock.now()) }
 
 fn set_limits(admin: Staff<Text>, request: Request, user: Name, limits: Limits) -> Response {
   database.write(request, admin, (state, tx) => {
     status: u16 = if state.quotas.has(user) { 200 } else { 201 }
     state.set_limits(tx, user, limits)
-    http.json_of(status, UserView { user, limits })
+    http.json_of(status, view(state, user, tx.now))
+  })
+}
+
+fn remove(admin: Staff<Text>, request: Request, user: Name) -> Response {
+  database.write(request, admin, (state, _) => {
+    _ = error.found(state.quotas.get(user))
+    state.remove_user(user)
+    http.empty(204)
   })
 }

@@ -28,3 +28,35 @@ test "setting limits takes an admin and a login name" with scenarios {
     expect lab.set_limits(log_in("root"), "ann%20bo", 80, 100, 200).status() == 404
   })
 }
+
+test "an admin sees each user's usage and deadline, a page at a time" with scenarios {
+  with_server(() => {
+    admin = log_in("root")
+    for user in ["bo", "ann"] { _ = lab.set_limits(admin, user, 80, 100, 200) }
+    _ = lab.report(lab.add_server(admin, "fs1"), "ann", 150)
+
+    first = admin.get("/users?limit=1")
+    expect first.text_at("users.0.servers.0.server") == "fs1"
+    expect first.int_at("users.0.used_bytes") == 150
+    expect first.is_time_near("users.0.grace_deadline", 1h)
+    rest = admin.get("/users?from={first.text_at("next")}")
+    expect rest.text_at("users.0.user") == "bo" and rest.json_at("next") == "null"
+  })
+}
+
+test "a name that's used again starts with no usage and no deadline" with scenarios {
+  with_server(() => {
+    admin = log_in("root")
+    fs1 = lab.add_server(admin, "fs1")
+    for user in ["ann", "anna"] {
+      _ = lab.set_limits(admin, user, 80, 100, 200)
+      _ = lab.report(fs1, user, 150)
+    }
+
+    expect admin.delete("/users/ann").status() == 204
+    expect admin.get("/users/ann").status() == 404 and admin.delete("/users/ann").status() == 404
+    again = lab.set_limits(admin, "ann", 80, 100, 200)
+    expect again.int_at("servers.size") == 0 and again.json_at("grace_deadline") == "null"
+    expect admin.get("/users/anna").int_at("servers.size") == 1
+  })
+}
