@@ -1,21 +1,82 @@
-// Logging in and out.
-import server/http { Anyone, NoLimit, Request, Response, SignedIn }
+// Joining and logging in. Nobody signs up by themselves, since they could take someone else's login
+// name. An admin hands each user a code, with which they choose a password.
+import error
+import json { Json }
+import server/account
+import server/auth
+import server/http { Anyone, NoLimit, Request, Response, SignedIn, Staff }
 import server/members
+import server/password_reset
 import server/verbs { Verbs }
-import ./state { database }
+import ./state { Account, database, Name }
+import ./users { UserView }
 
 pub fn add_routes(edit router: http.Router<Text>) {
+  router.write("POST /users/:user/invitation", invite)
   router.write("POST /logout", log_out)
+  router.read("GET /me", show_me)
 
   // These hash a password, so they get a longer time limit.
-  router.with(members.slow, group => { group.write("POST /login", log_in) })
+  router.with(members.slow, group => {
+    group.write("POST /join", join)
+    group.write("POST /login", log_in)
+    group.write("PUT /me/password", change_password)
+  })
 }
 
-// server/members limits this route itself.
+// Inviting someone again ends their password and sessions, which is how a forgotten one is
+// replaced.
+fn invite(admin: Staff<Text>, request: Request, user: Name) -> Response {
+  code = auth.new_token()
+  database.write(request, admin, (state, tx) => {
+    _ = error.found(state.quotas.get(user))
+    permission = members.as_staff(admin)
+    if state.accounts.get(user) is some(known) {
+      members.set_password(edit tx, known.member, members.no_password(), permission, database)
+    }
+
+    member = password_reset.invite_by_hand(edit tx, user, code, permission, database)
+    if not state.accounts.has(user) {
+      // Members' names ignore case, so this may be the open invitation of a user with another case.
+      if state.user_of(member.id) is not none { fail error.conflict(code: "taken") }
+      state.accounts.insert(user, Account { member: member.id })
+    }
+
+    http.json(201, json.object().put("user", user).finish()).with_token("code", code)
+  })
+}
+
+data Joining is Json { code: Text, password: account.Password }
+
+// The library limits this route and the next.
+fn join(_: Anyone<NoLimit>, request: Request, joining: Joining) -> Response {
+  password_reset.finish(
+    request,
+    joining.code,
+    joining.password,
+    database,
+    (_, _) => http.empty(204),
+  )
+}
+
 fn log_in(_: Anyone<NoLimit>, request: Request) -> Response {
   members.log_in_by_name(request, database)
 }
 
 fn log_out(caller: SignedIn<Text>, request: Request) -> Response {
   members.log_out(request, caller, database)
+}
+
+data NewPassword is Json { old_password: account.Password, password: account.Password }
+
+fn change_password(caller: SignedIn<Text>, request: Request, new: NewPassword) -> Response {
+  members.new_password(request, caller, new.old_password, new.password, database, (_, member) => {
+    member.to_response()
+  })
+}
+
+// An admin has no quota, and so gets 404.
+fn show_me(caller: SignedIn<Text>) -> UserView {
+  state = database.state()
+  users.view(state, error.found(state.user_of(caller.id)), Clock.now())
 }

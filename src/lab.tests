@@ -37,3 +37,17 @@ pub fn report(server: TestClient, user: Str, bytes: Int, at: Moment? = none) -> 
 pub fn standing(server: TestClient, user: Str) -> Text {
   server.get("/decisions/{user}").text_at("standing")
 }
+
+pub fn invite(admin: TestClient, user: Str) -> Reply { admin.post("/users/{user}/invitation", "") }
+
+pub fn join(user: Str, code: Str) -> Reply {
+  anonymous()
+    .post("/join", json.object().put("code", code).put("password", "{user} password").finish())
+}
+
+// Adds a user whose limits are 80, 100 and 200 bytes, and logs them in.
+pub fn add_user(admin: TestClient, user: Str) -> TestClient {
+  _ = set_limits(admin, user, 80, 100, 200)
+  expect join(user, invite(admin, user).text_at("code")).status() == 204
+  log_in(user)
+}

@@ -21,9 +21,19 @@ pub data FileServer { last_report_at: Moment? = none }
 // How much one user has on one file server, and when that was measured, by that server's clock.
 pub data Figure { bytes: ByteCount, measured_at: Moment }
 
+// A user has one once they've been invited. `member` is their id in server/members.
+pub data Account { member: Text }
+pub data AccountIndexes { member: store.Index<Text> }
+
+pub AccountIndexes is store.Indexes<Text, Account> {
+  fn add_keys(edit self, _user: Text, account: Account) { @member.add_unique(account.member) }
+}
+
 pub type State {
   pub readonly quotas: store.Table<Text, Quota> = store.Table(),            // by user
   pub readonly figures: store.Table<(Text, Text), Figure> = store.Table(),  // by user and server
+  // by user
+  pub accounts: store.Table<Text, Account, store.InMemory, AccountIndexes> = store.Table(),
   pub servers: store.Table<Text, FileServer> = store.Table(),
 }
 
@@ -34,6 +44,11 @@ pub const database = saved_state.Database<State>.new()
 // The user has to have a quota.
 pub fn State.quota_of(self, user: Str) -> Quota {
   @quotas.get(user) else panic("the user has a quota")
+}
+
+pub fn State.user_of(self, member_id: Str) -> Text? {
+  (user, _) = try @accounts.find(it => it.member, member_id)
+  user
 }
 
 // Adds the user if they're new.
@@ -53,7 +68,9 @@ pub fn State.record_figure(edit self, tx: Tx, user: Str, server: Str, figure: Fi
 }
 
 pub fn State.remove_user(edit self, user: Str) {
+  State { quotas: _, figures: _, accounts: _, servers: _ } = self  // A new table has to be listed.
   @quotas.remove(user)
+  @accounts.remove(user)
   _ = @figures.remove_range(:under(user))
 }
 
@@ -80,7 +97,8 @@ pub State is saved_state.Stored {
 
   // This runs after every change, whichever route made it. If a rule is broken, nothing is saved.
   fn rules(before: State, after: State, edit tx: Tx) {
-    State { quotas, figures, servers } = after  // A new table won't compile until it's listed here.
+    // A new table won't compile until it's listed here.
+    State { quotas, figures, accounts: _, servers } = after
     by_admin = tx.role >= admin_role
 
     limits_kept = quotas.all_changes(before.quotas, (_, was, now) => was?.limits == now?.limits)

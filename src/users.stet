@@ -2,6 +2,7 @@
 import error
 import json { Json }
 import server/http { Request, Response, Staff }
+import server/members
 import server/verbs { Verbs }
 import ./quota { Limits, Standing }
 import ./state { database, Name, State }
@@ -70,8 +71,12 @@ fn set_limits(admin: Staff<Text>, request: Request, user: Name, limits: Limits) 
 }
 
 fn remove(admin: Staff<Text>, request: Request, user: Name) -> Response {
-  database.write(request, admin, (state, _) => {
+  database.write(request, admin, (state, tx) => {
     _ = error.found(state.quotas.get(user))
+    if state.accounts.get(user) is some(account) {
+      members.remove_account(edit tx, account.member, members.as_staff(admin), database)
+    }
+
     state.remove_user(user)
     http.empty(204)
   })
