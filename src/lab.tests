@@ -1,10 +1,19 @@
 // Steps that the scenes share. A scene runs the real server on a simulated network, disk and clock.
 import json
-import server/scenarios { Reply, TestClient, anonymous, as_user, checkpoint }
+import server/scenarios {
+  Reply, TestClient, anonymous, as_user, becomes_true, checkpoint, last_as_reply,
+  mail_relay_address,
+}
 import ./main
 
 pub fn with_server(scene: fn()) {
-  scenarios.run(main.main, settings: ["ADMIN_NAME=root", "ADMIN_PASSWORD=root password"], scene)
+  settings: List<Text> = [
+    "ADMIN_NAME=root",
+    "ADMIN_PASSWORD=root password",
+    "MAIL_FROM=quotas@lab.example",
+    "SMTP={mail_relay_address("smtp")}",
+  ]
+  scenarios.run(main.main, settings: settings, scene)
 }
 
 pub fn log_in(name: Str) -> TestClient {
@@ -50,4 +59,17 @@ pub fn add_user(admin: TestClient, user: Str) -> TestClient {
   _ = set_limits(admin, user, 80, 100, 200)
   expect join(user, invite(admin, user).text_at("code")).status() == 204
   log_in(user)
+}
+
+// Asks for a code, and reads it from the mail.
+pub fn mailed_code(user: TestClient, email: Str) -> Text {
+  since = checkpoint()
+  expect user.post("/me/address/code", json.object().put("email", email).finish()).status() == 202
+  inbox = "MAIL {email.lower_ascii()}"
+  expect becomes_true(20s, () => not since.outgoing_calls(inbox).is_empty())
+  last_as_reply(since.outgoing_calls(inbox)).body.lines()[2]
+}
+
+pub fn confirm(user: TestClient, email: Str, code: Str) -> Reply {
+  user.put("/me/address", json.object().put("email", email).put("code", code).finish())
 }

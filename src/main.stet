@@ -9,13 +9,18 @@ import server/http
 import server/members
 import server/saved_state
 import ./accounts
+import ./addresses
+import ./mailer { Mailer }
 import ./reports
 import ./servers
 import ./state { admin_role, database }
 import ./users
 
-fn add_routes(edit router: http.Router<Text>) {
+fn add_routes(edit router: http.Router<Text>, mailer: Mailer) {
+  from mailer
+
   accounts.add_routes(edit router)
+  addresses.add_routes(edit router, mailer)
   reports.add_routes(edit router)
   servers.add_routes(edit router)
   users.add_routes(edit router)
@@ -38,16 +43,18 @@ fn main() {
 
   // Check the settings first, since opening the data may upgrade it, and that can't be undone.
   http_config.validate(host)
+  _ = mailer.from_settings()
   with saved_state.Store = database.open() {
     members.add_admin_from_env("ADMIN_NAME", "ADMIN_PASSWORD", database, role: admin_role)
     cores.each(config.core_count(port), _ => {
+      own_mailer = mailer.from_settings()  // Each core needs its own.
       http.serve(
         host,
         port,
         http_config,
         sign_in,
         http.coded_errors,
-        add_routes,
+        router => add_routes(edit router, own_mailer),
         store: database.upkeep(),
       )
     })

@@ -21,8 +21,9 @@ pub data FileServer { last_report_at: Moment? = none }
 // How much one user has on one file server, and when that was measured, by that server's clock.
 pub data Figure { bytes: ByteCount, measured_at: Moment }
 
-// A user has one once they've been invited. `member` is their id in server/members.
-pub data Account { member: Text }
+// A user has one once they've been invited. `member` is their id in server/members, and
+// `address` is where their warnings go, which they've confirmed.
+pub data Account { member: Text, address: Text? = none }
 pub data AccountIndexes { member: store.Index<Text> }
 
 pub AccountIndexes is store.Indexes<Text, Account> {
@@ -49,6 +50,13 @@ pub fn State.quota_of(self, user: Str) -> Quota {
 pub fn State.user_of(self, member_id: Str) -> Text? {
   (user, _) = try @accounts.find(it => it.member, member_id)
   user
+}
+
+// The user has to have an account.
+pub fn State.set_address(edit self, user: Str, address: Text?) {
+  if not @accounts.update(user, account => { account.address = address }) {
+    panic("the user has an account")
+  }
 }
 
 // Adds the user if they're new.
@@ -94,15 +102,22 @@ fn State.recount(edit self, tx: Tx, user: Str) {
 
 pub State is saved_state.Stored {
   keeps_members = true
+  keeps_jobs = true
 
   // This runs after every change, whichever route made it. If a rule is broken, nothing is saved.
   fn rules(before: State, after: State, edit tx: Tx) {
     // A new table won't compile until it's listed here.
-    State { quotas, figures, accounts: _, servers } = after
+    State { quotas, figures, accounts, servers } = after
     by_admin = tx.role >= admin_role
 
     limits_kept = quotas.all_changes(before.quotas, (_, was, now) => was?.limits == now?.limits)
     tx.guard_rule("only an admin changes limits", by_admin or limits_kept)
+
+    own_address = accounts.all_changes(before.accounts, (_, was, now) => {
+      now is none or now?.address == was?.address or was?.member == some(tx.user_id)
+    })
+
+    tx.guard_rule("only a user changes their address", own_address)
 
     in_order = figures.all_changes(before.figures, (_, was, now) => {
       if was is some(earlier) and now is some(later) {

@@ -25,6 +25,7 @@ pub data UserView {
   may_write: Bool,
   standing: Standing,
   grace_deadline: Moment?,
+  address: Text?,
   servers: List<FigureView>,
 }
 
@@ -40,6 +41,7 @@ pub fn view(state: State, user: Str, now: Moment) -> UserView {
     may_write: quota.may_write(now),
     standing: quota.standing(now),
     grace_deadline: quota.grace_deadline,
+    address: state.accounts.get(user)?.address,
     servers: state.figures.all().under(user).to_list().map((((_, server), figure)) => {
       FigureView { server, used_bytes: figure.bytes, measured_at: figure.measured_at }
     }),

@@ -1,0 +1,69 @@
+// The routes by which a user says where their warnings go.
+import error
+import json { Json }
+import smtp
+import server/email_codes
+import server/http { Request, Response, SignedIn }
+import server/saved_state { Tx }
+import server/verbs { Verbs }
+import ./mailer { Mailer }
+import ./state { database, State }
+import ./users
+
+pub fn add_routes(edit router: http.Router<Text>, mailer: Mailer) {
+  from mailer
+
+  router.write("POST /me/address/code", request_code)
+  router.write("PUT /me/address", confirm)
+  router.write("DELETE /me/address", remove)
+  router.background(() => {
+    email_codes.send_codes(database, (address, code) => {
+      mailer.send(address, "Confirm your address for disk quota warnings", code_text(code))
+    })
+  })
+}
+
+fn code_text(code: Str) -> Text {
+  """
+    To get disk quota warnings at this address, confirm it within an hour with this code:
+
+    {code}
+
+    If you didn't ask for this, ignore it, and don't give the code to anyone.
+    """
+}
+
+type Email = Text where smtp.Address.parse_international(it) is not none, "must be an email address"
+
+data WantedAddress is Json { email: Email }
+
+fn request_code(caller: SignedIn<Text>, request: Request, wanted: WantedAddress) -> Response {
+  _ = error.found(database.state().user_of(caller.id))
+  email_codes.request(request, wanted.email, database)
+  http.empty(202)
+}
+
+data Confirmation is Json { email: Email, code: Text }
+
+// The reply shows the user's standing, since a warning that they've missed isn't sent now.
+fn confirm(caller: SignedIn<Text>, request: Request, sent: Confirmation) -> Response {
+  database.write(request, caller, (state, tx) => {
+    user = error.found(state.user_of(tx.user_id))
+    confirm_address(edit state, edit tx, user, sent)
+    http.json_of(200, users.view(state, user, tx.now))
+  })
+}
+
+fn confirm_address(edit state: State, edit tx: Tx, user: Str, sent: Confirmation) {
+  // The code went to the address in lower case, so that's the spelling which it vouches for.
+  address = sent.email.lower_ascii()
+  email_codes.use_up(edit tx, address, sent.code, database)
+  state.set_address(user, address)
+}
+
+fn remove(caller: SignedIn<Text>, request: Request) -> Response {
+  database.write(request, caller, (state, tx) => {
+    state.set_address(error.found(state.user_of(tx.user_id)), none)
+    http.empty(204)
+  })
+}

@@ -1,0 +1,51 @@
+import server/scenarios { checkpoint, move_clock }
+import ./lab { add_user, log_in, mailed_code, with_server }
+
+test "an address counts once its own code comes back, which works once" with scenarios {
+  with_server(() => {
+    admin = log_in("root")
+    (ann, bo) = (add_user(admin, "ann"), add_user(admin, "bo"))
+    since = checkpoint()
+    code = mailed_code(ann, "Ann@Example.com")
+    expect since.places_reached(code) == [:mail("ann@example.com")]
+    expect lab.confirm(ann, "ann@example.com", "k7qm-2x9d-ht4b").status() == 403
+    expect lab.confirm(ann, "victim@example.com", code).status() == 403
+    expect ann.get("/me").json_at("address") == "null"
+
+    expect lab.confirm(ann, "Ann@Example.com", code).text_at("address") == "ann@example.com"
+    expect lab.confirm(bo, "ann@example.com", code).status() == 403
+    expect bo.get("/me").json_at("address") == "null"
+  })
+}
+
+test "the old address stays until a new one is confirmed in time, or it's removed" with scenarios {
+  with_server(() => {
+    ann = add_user(log_in("root"), "ann")
+    _ = lab.confirm(ann, "old@example.com", mailed_code(ann, "old@example.com"))
+    code = mailed_code(ann, "new@example.com")
+    move_clock(61m)
+    expect lab.confirm(ann, "new@example.com", code).status() == 403
+    expect ann.get("/me").text_at("address") == "old@example.com"
+
+    expect ann.delete("/me/address").status() == 204
+    expect ann.get("/me").json_at("address") == "null"
+  })
+}
+
+test "a code is mailed only to a real address, and only for a user" with scenarios {
+  with_server(() => {
+    admin = log_in("root")
+    ann = add_user(admin, "ann")
+    for email in [
+      "",
+      "ann",
+      "a@example.com, b@example.com",
+      "a@example.com\r\nBcc: b@example.com",
+    ] {
+      expect ann.post("/me/address/code", json.object().put("email", email).finish()).status()
+        == 400
+    }
+
+    expect admin.post("/me/address/code", `{"email":"root@example.com"}`).status() == 404
+  })
+}
