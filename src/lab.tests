@@ -73,3 +73,7 @@ pub fn mailed_code(user: TestClient, email: Str) -> Text {
 pub fn confirm(user: TestClient, email: Str, code: Str) -> Reply {
   user.put("/me/address", json.object().put("email", email).put("code", code).finish())
 }
+
+pub fn give_address(user: TestClient, email: Str) {
+  expect confirm(user, email, mailed_code(user, email)).status() == 200
+}

@@ -15,6 +15,7 @@ import ./reports
 import ./servers
 import ./state { admin_role, database }
 import ./users
+import ./warnings
 
 fn add_routes(edit router: http.Router<Text>, mailer: Mailer) {
   from mailer
@@ -24,6 +25,7 @@ fn add_routes(edit router: http.Router<Text>, mailer: Mailer) {
   reports.add_routes(edit router)
   servers.add_routes(edit router)
   users.add_routes(edit router)
+  warnings.add_sender(edit router, mailer)
   router.health("/healthz", () => true)
 }
 

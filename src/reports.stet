@@ -53,7 +53,7 @@ fn take_report(caller: SignedIn<Text>, request: Request, sent: Report) -> Respon
       }
 
       figure = Figure { bytes, measured_at: sent.measured_at }
-      if not state.record_figure(tx, user, server, figure) { receipt.outdated.push(user) }
+      if not state.record_figure(edit tx, user, server, figure) { receipt.outdated.push(user) }
       receipt.decisions.push(decision(user, state.quota_of(user), tx.now))
     }
 

@@ -64,7 +64,7 @@ fn retire(admin: Staff<Text>, request: Request, server: Name) -> Response {
   database.write(request, admin, (state, tx) => {
     _ = error.found(state.servers.get(server))
     api_keys.revoke_team_keys(edit tx, server)
-    state.remove_server(tx, server)
+    state.remove_server(edit tx, server)
     http.empty(204)
   })
 }

@@ -2,6 +2,7 @@
 import server/saved_state { Tx }
 import server/store
 import ./quota { ByteCount, Limits, Quota, Usage }
+import ./warnings
 
 pub const admin_role = 1
 const max_users = 10_000
@@ -60,18 +61,18 @@ pub fn State.set_address(edit self, user: Str, address: Text?) {
 }
 
 // Adds the user if they're new.
-pub fn State.set_limits(edit self, tx: Tx, user: Name, limits: Limits) {
-  quota = @quotas.get(user) else Quota(limits)
-  @quotas.put(user, quota.updated(limits, quota.used_bytes, tx.now))
+pub fn State.set_limits(edit self, edit tx: Tx, user: Name, limits: Limits) {
+  if not @quotas.has(user) { @quotas.insert(user, Quota(limits)) }
+  @update_quota(edit tx, user, limits, @quota_of(user).used_bytes)
 }
 
 // Returns false, and changes nothing, if the server has already sent a newer figure. Of two with
 // the same time, the later to arrive wins, since a server may only count whole seconds.
-pub fn State.record_figure(edit self, tx: Tx, user: Str, server: Str, figure: Figure) -> Bool {
+pub fn State.record_figure(edit self, edit tx: Tx, user: Str, server: Str, figure: Figure) -> Bool {
   previous = @figures.get((user, server))
   if previous is some(known) and known.measured_at > figure.measured_at { return false }
   @figures.put((user, server), figure)
-  if previous?.bytes != some(figure.bytes) { @recount(tx, user) }
+  if previous?.bytes != some(figure.bytes) { @recount(edit tx, user) }
   true
 }
 
@@ -83,21 +84,31 @@ pub fn State.remove_user(edit self, user: Str) {
 }
 
 // What users had on that server no longer counts against them.
-pub fn State.remove_server(edit self, tx: Tx, server: Str) {
+pub fn State.remove_server(edit self, edit tx: Tx, server: Str) {
   @servers.remove(server)
   for user in @quotas.all().keys() {
     if not @figures.has((user, server)) { continue }
     @figures.remove((user, server))
-    @recount(tx, user)
+    @recount(edit tx, user)
   }
 }
 
 // Call this whenever a user's figures have changed.
-fn State.recount(edit self, tx: Tx, user: Str) {
+fn State.recount(edit self, edit tx: Tx, user: Str) {
   var used_bytes: Usage = 0  // `max_servers` of the largest figure fit in an Int.
   for row in @figures.all().under(user) { used_bytes += row.value().bytes }
-  quota = @quota_of(user)
-  @quotas.put(user, quota.updated(quota.limits, used_bytes, tx.now))
+  @update_quota(edit tx, user, @quota_of(user).limits, used_bytes)
+}
+
+// Every change to a quota comes through here, so that no crossing goes without its warning.
+fn State.update_quota(edit self, edit tx: Tx, user: Str, limits: Limits, used_bytes: Usage) {
+  earlier = @quota_of(user)
+  quota = earlier.updated(limits, used_bytes, tx.now)
+  if quota.has_crossed_since(earlier) and @accounts.get(user)?.address is not none {
+    warnings.queue(edit tx, user, quota)
+  }
+
+  @quotas.put(user, quota)
 }
 
 pub State is saved_state.Stored {

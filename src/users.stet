@@ -67,7 +67,7 @@ fn show(_: Staff<Text>, user: Name) -> UserView { view(database.state(), user, C
 fn set_limits(admin: Staff<Text>, request: Request, user: Name, limits: Limits) -> Response {
   database.write(request, admin, (state, tx) => {
     status: u16 = if state.quotas.has(user) { 200 } else { 201 }
-    state.set_limits(tx, user, limits)
+    state.set_limits(edit tx, user, limits)
     http.json_of(status, view(state, user, tx.now))
   })
 }

@@ -1,0 +1,75 @@
+// The warning mails. Each is saved as a job in the change that earned it, so a crash or a relay
+// that's down can't lose it.
+import json { Json }
+import printf
+import smtp
+import server/http
+import server/jobs
+import server/saved_state { Tx }
+import ./mailer { Mailer }
+import ./quota { Limits, Quota }
+import ./state { database, State }
+
+// The facts at the crossing, so that every try sends the same text.
+data Warning { user: Text, used_bytes: Int, limits: Limits, deadline: Moment }
+Warning is Json { is_saved = true }
+
+data Warnings {}
+
+Warnings is jobs.Queue {
+  name = "warnings"
+  Value = Warning
+}
+
+pub fn queue(edit tx: Tx, user: Str, quota: Quota) {
+  deadline = quota.grace_deadline else panic("a crossing sets a deadline")
+  warning = Warning { user, used_bytes: quota.used_bytes, limits: quota.limits, deadline }
+  Warnings {}.add(edit tx, user, warning)
+}
+
+pub fn add_sender(edit router: http.Router<Text>, mailer: Mailer) {
+  from mailer
+
+  // There won't be another warning, so this one is tried for as long as it applies.
+  router.background(() => {
+    Warnings {}.run_calls(database, :one_peer, job => send(mailer, job), jobs.Options {
+      give_up: :not_ever,
+    })
+  })
+}
+
+fn send(mailer: Mailer, job: jobs.Job<Warning>) {
+  address = recipient(database.state(), job.value) else return
+  to = smtp.Address.parse_international(address) else panic("a confirmed address is valid")
+  mailer.send(to, "You're over your disk quota", text(job.value), key: job.idempotency_key)
+}
+
+// Returns none if the warning is no longer wanted, because the user has fallen below their rearm
+// level, has taken their address away or has been removed.
+fn recipient(state: State, warning: Warning) -> Text? {
+  if state.quotas.get(warning.user)?.grace_deadline != some(warning.deadline) { return none }
+  state.accounts.get(warning.user)?.address
+}
+
+fn text(warning: Warning) -> Text {
+  Warning { user, used_bytes, limits, deadline } = warning
+  hard_limit = if used_bytes >= limits.hard_bytes {
+    "You can't write now, because you've also reached your hard limit of"
+  } else {
+    "You'll be blocked at once if you reach your hard limit of"
+  }
+
+  """
+    The account {user} is using {size(used_bytes)}, which is over its soft limit of {size(limits.soft_bytes)}.
+
+    {hard_limit} {size(limits.hard_bytes)}.
+
+    Your grace period ends at {deadline}. From then on, you can't write while you're over the soft limit.
+
+    Clean up to below {size(limits.rearm_bytes)} to clear that deadline. Until you do, you won't get another warning or another grace period.
+    """
+}
+
+fn size(bytes: Int) -> Text {
+  "{printf.format_size(bytes, :binary)} ({bytes.with_commas()} bytes)"
+}

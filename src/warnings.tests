@@ -1,0 +1,124 @@
+import tasks
+import server/scenarios { TestClient, checkpoint, last_as_reply, power_loss, set_peer, start, wait }
+import ./lab { give_address, report, with_server }
+
+data Cast { admin: TestClient, fs1: TestClient, ann: TestClient }
+
+// Ann's limits are 80, 100 and 200 bytes, and she has confirmed ann@example.com.
+fn with_ann(scene: fn(Cast)) {
+  with_server(() => {
+    admin = lab.log_in("root")
+    ann = lab.add_user(admin, "ann")
+    give_address(ann, "ann@example.com")
+    scene(Cast { admin, fs1: lab.add_server(admin, "fs1"), ann })
+  })
+}
+
+// Reports each of Ann's figures, with time for any mail to go out.
+fn report_each(server: TestClient, figures: [Int]) {
+  for bytes in figures {
+    expect report(server, "ann", bytes).status() == 200
+    wait(5s)
+  }
+}
+
+test "hovering sends one mail, and falling below the rearm level allows another" with scenarios {
+  with_ann(Cast { fs1, ann, .. } => {
+    since = checkpoint()
+    report_each(fs1, [100, 101, 99, 102, 80, 250, 101])
+    mails = since.outgoing_calls("MAIL ann@example.com")
+    expect mails.size == 1
+    for fact in [
+      "(101 bytes)",
+      "(80 bytes)",
+      "blocked at once",
+      ann.get("/me").text_at("grace_deadline"),
+    ] {
+      expect last_as_reply(mails).body.contains(fact)
+    }
+
+    report_each(fs1, [79, 200, 99, 101])
+    expect since.outgoing_calls("MAIL").size == 2
+    expect last_as_reply(since.outgoing_calls("MAIL")).body.contains("You can't write now")
+  })
+}
+
+test "servers that take a user over soft together send one mail" with scenarios {
+  with_ann(Cast { admin, fs1, .. } => {
+    servers = [fs1, lab.add_server(admin, "fs2"), lab.add_server(admin, "fs3")]
+    since = checkpoint()
+    _ = simulate(only: [], () => tasks.map(servers, server => report(server, "ann", 60)))
+    wait(10s)
+    expect since.outgoing_calls("MAIL").size == 1
+  })
+}
+
+test "lowering soft below a user's usage warns them" with scenarios {
+  with_ann(Cast { admin, fs1, .. } => {
+    since = checkpoint()
+    report_each(fs1, [90])
+    for soft in [70, 60] { _ = lab.set_limits(admin, "ann", 50, soft, 200) }
+    wait(10s)
+    expect since.outgoing_calls("MAIL").size == 1
+  })
+}
+
+test "an unconfirmed address gets no warning, even once it's confirmed" with scenarios {
+  with_ann(Cast { fs1, ann, .. } => {
+    _ = ann.delete("/me/address")
+    code = lab.mailed_code(ann, "new@example.com")
+    since = checkpoint()
+    report_each(fs1, [101])
+    expect lab.confirm(ann, "new@example.com", code).text_at("standing") == "in_grace"
+    report_each(fs1, [102])
+    expect since.outgoing_calls("MAIL").is_empty()
+
+    report_each(fs1, [0, 101])
+    expect since.outgoing_calls("MAIL new@example.com").size == 1
+  })
+}
+
+test "a warning outlasts a long outage and a power loss, unless it's out of date" with scenarios {
+  with_ann(Cast { fs1, .. } => {
+    set_peer("smtp", :down)
+    report_each(fs1, [101, 0, 102])
+    wait(100h, jumps: 10)
+    power_loss()
+    start([])
+
+    since = checkpoint()
+    set_peer("smtp", :ok)
+    wait(30m, jumps: 10)
+    mails = since.outgoing_calls("MAIL")
+    expect mails.size == 1 and last_as_reply(mails).body.contains("(102 bytes)")
+  })
+}
+
+test "a waiting warning isn't sent once its address or its user has gone" with scenarios {
+  with_ann(Cast { admin, fs1, ann } => {
+    set_peer("smtp", :down)
+    report_each(fs1, [101])
+    removal = if each(true, false) { ann.delete("/me/address") } else { admin.delete("/users/ann") }
+    expect removal.status() == 204
+
+    since = checkpoint()
+    set_peer("smtp", :ok)
+    wait(30m, jumps: 10)
+    expect since.outgoing_calls("MAIL").is_empty()
+  })
+}
+
+test "whatever fails, a crossing is mailed, and any copy has the same id" with scenarios {
+  with_ann(Cast { fs1, .. } => {
+    since = checkpoint()
+    simulate(() => {
+      _ = report(fs1, "ann", 101)
+      wait(1s)
+    })
+
+    report_each(fs1, [101])
+    wait(20m, jumps: 10)
+    ids = since.outgoing_calls("MAIL").map(call => last_as_reply([call]).header("message-id"))
+    expect ids.first() is some(first) and ids.all(id => id == first)
+  })
+}
