@@ -8,7 +8,7 @@ import server/http { Anyone, NoLimit, Request, Response, SignedIn, Staff }
 import server/members
 import server/password_reset
 import server/verbs { Verbs }
-import ./state { Account, database, Name }
+import ./state { database, Name }
 import ./users { UserView }
 
 pub fn add_routes(edit router: http.Router<Text>) {
@@ -39,7 +39,7 @@ fn invite(admin: Staff<Text>, request: Request, user: Name) -> Response {
     if not state.accounts.has(user) {
       // Members' names ignore case, so this may be the open invitation of a user with another case.
       if state.user_of(member.id) is not none { fail error.conflict(code: "taken") }
-      state.accounts.insert(user, Account { member: member.id })
+      state.add_account(user, member.id)
     }
 
     http.json(201, json.object().put("user", user).finish()).with_token("code", code)

@@ -55,6 +55,10 @@ fn confirm(caller: SignedIn<Text>, request: Request, sent: Confirmation) -> Resp
 }
 
 fn confirm_address(edit state: State, edit tx: Tx, user: Str, sent: Confirmation) {
+  claim before State.set_address(_, _, saved) {
+    saved is some(vouched) and email_codes.use_up(_, vouched, _, _) returned _
+  }
+
   // The code went to the address in lower case, so that's the spelling which it vouches for.
   address = sent.email.lower_ascii()
   email_codes.use_up(edit tx, address, sent.code, database)
@@ -62,6 +66,8 @@ fn confirm_address(edit state: State, edit tx: Tx, user: Str, sent: Confirmation
 }
 
 fn remove(caller: SignedIn<Text>, request: Request) -> Response {
+  claim before State.set_address(_, _, saved) { saved is none }
+
   database.write(request, caller, (state, tx) => {
     state.set_address(error.found(state.user_of(tx.user_id)), none)
     http.empty(204)

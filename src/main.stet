@@ -11,11 +11,17 @@ import server/saved_state
 import ./accounts
 import ./addresses
 import ./mailer { Mailer }
+import ./quota
 import ./reports
 import ./servers
 import ./state { admin_role, database }
 import ./users
 import ./warnings
+
+// These make the claims on the listed functions hold for every route, including later ones.
+claim never uses quota.Quota.updated except [state.State.update_quota]
+claim never uses warnings.queue except [state.State.update_quota]
+claim never uses state.State.set_address except [addresses.confirm_address, addresses.remove]
 
 fn add_routes(edit router: http.Router<Text>, mailer: Mailer) {
   from mailer

@@ -5,7 +5,7 @@ import server/api_keys
 import server/http { Request, Response, SignedIn }
 import server/verbs { Verbs }
 import ./quota { ByteCount, Quota, Standing }
-import ./state { database, Figure, FileServer, Name }
+import ./state { database, Name }
 
 // A figure from further ahead than this would shut out the true ones that follow it.
 const max_clock_lead = 5m
@@ -44,17 +44,14 @@ fn take_report(caller: SignedIn<Text>, request: Request, sent: Report) -> Respon
       fail error.bad_request("measured_at is in the future.", code: "clock_ahead")
     }
 
-    state.servers.put(server, FileServer { last_report_at: tx.now })
-    var receipt = Receipt {}
-    for user, bytes in sent.used_bytes {
-      if Name.of(user) is none or not state.quotas.has(user) {
+    outdated = state.record_report(edit tx, server, sent.measured_at, sent.used_bytes)
+    var receipt = Receipt { outdated }
+    for user, _ in sent.used_bytes {
+      if state.has_user(user) {
+        receipt.decisions.push(decision(user, state.quota_of(user), tx.now))
+      } else {
         receipt.unknown.push(user)
-        continue
       }
-
-      figure = Figure { bytes, measured_at: sent.measured_at }
-      if not state.record_figure(edit tx, user, server, figure) { receipt.outdated.push(user) }
-      receipt.decisions.push(decision(user, state.quota_of(user), tx.now))
     }
 
     http.json_of(200, receipt)

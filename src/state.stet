@@ -35,13 +35,16 @@ pub type State {
   pub readonly quotas: store.Table<Text, Quota> = store.Table(),            // by user
   pub readonly figures: store.Table<(Text, Text), Figure> = store.Table(),  // by user and server
   // by user
-  pub accounts: store.Table<Text, Account, store.InMemory, AccountIndexes> = store.Table(),
+  pub readonly accounts: store.Table<Text, Account, store.InMemory, AccountIndexes> = store.Table(),
   pub servers: store.Table<Text, FileServer> = store.Table(),
 }
 
 pub State is store.Tables
 
 pub const database = saved_state.Database<State>.new()
+
+// This takes any text, even one that's too long to be a key.
+pub fn State.has_user(self, text: Str) -> Bool { is_name(text) and @quotas.has(text) }
 
 // The user has to have a quota.
 pub fn State.quota_of(self, user: Str) -> Quota {
@@ -51,6 +54,10 @@ pub fn State.quota_of(self, user: Str) -> Quota {
 pub fn State.user_of(self, member_id: Str) -> Text? {
   (user, _) = try @accounts.find(it => it.member, member_id)
   user
+}
+
+pub fn State.add_account(edit self, user: Str, member_id: Str) {
+  @accounts.insert(user, Account { member: member_id })
 }
 
 // The user has to have an account.
@@ -66,9 +73,43 @@ pub fn State.set_limits(edit self, edit tx: Tx, user: Name, limits: Limits) {
   @update_quota(edit tx, user, limits, @quota_of(user).used_bytes)
 }
 
+// Records the figures of the users who have quotas, and returns those whose figures were outdated.
+pub fn State.record_report(
+  edit self,
+  edit tx: Tx,
+  server: Str,
+  measured_at: Moment,
+  used_bytes: Map<Text, ByteCount>,
+) -> List<Text> {
+  claim are_fair_deadlines(old self, self, tx.now)
+
+  @servers.put(server, FileServer { last_report_at: tx.now })
+  var outdated = List<Text>()
+  for user, bytes in used_bytes {
+    invariant are_fair_deadlines(old self, self, tx.now)
+
+    // A report names each user once, so no quota takes two steps in one change.
+    invariant every other: Text {
+      if _rest.has(other) { @quotas.row(other) == (old @quotas).row(other) }
+    }
+
+    if not @has_user(user) { continue }
+    if not @record_figure(edit tx, user, server, Figure { bytes, measured_at }) {
+      outdated.push(user)
+    }
+  }
+
+  outdated
+}
+
 // Returns false, and changes nothing, if the server has already sent a newer figure. Of two with
 // the same time, the later to arrive wins, since a server may only count whole seconds.
-pub fn State.record_figure(edit self, edit tx: Tx, user: Str, server: Str, figure: Figure) -> Bool {
+fn State.record_figure(edit self, edit tx: Tx, user: Str, server: Str, figure: Figure) -> Bool {
+  claim @quotas.differs_only_at(old @quotas, user)
+  claim if @quotas.row(user) is some(quota) {
+    is_fair_deadline((old @quotas).row(user)?.grace_deadline, quota, tx.now)
+  }
+
   previous = @figures.get((user, server))
   if previous is some(known) and known.measured_at > figure.measured_at { return false }
   @figures.put((user, server), figure)
@@ -86,7 +127,10 @@ pub fn State.remove_user(edit self, user: Str) {
 // What users had on that server no longer counts against them.
 pub fn State.remove_server(edit self, edit tx: Tx, server: Str) {
   @servers.remove(server)
-  for user in @quotas.all().keys() {
+  users = @quotas.all().keys()
+  for done, user in users {
+    invariant every i in done..users.size { @quotas.row(users[i]) == (old @quotas).row(users[i]) }
+
     if not @figures.has((user, server)) { continue }
     @figures.remove((user, server))
     @recount(edit tx, user)
@@ -102,6 +146,19 @@ fn State.recount(edit self, edit tx: Tx, user: Str) {
 
 // Every change to a quota comes through here, so that no crossing goes without its warning.
 fn State.update_quota(edit self, edit tx: Tx, user: Str, limits: Limits, used_bytes: Usage) {
+  spec is_crossing =
+    (old @quotas).row(user)?.grace_deadline is none and used_bytes > limits.soft_bytes
+  spec has_address = (old @accounts).row(user)?.address is not none
+  claim if is_crossing and has_address {
+    warnings.queue.calls.size == 1
+  } else {
+    warnings.queue never called
+  }
+
+  claim before warnings.queue(_, warned, quota) {
+    warned == user and quota.used_bytes == used_bytes
+  }
+
   earlier = @quota_of(user)
   quota = earlier.updated(limits, used_bytes, tx.now)
   if quota.has_crossed_since(earlier) and @accounts.get(user)?.address is not none {
@@ -123,6 +180,23 @@ pub State is saved_state.Stored {
 
     limits_kept = quotas.all_changes(before.quotas, (_, was, now) => was?.limits == now?.limits)
     tx.guard_rule("only an admin changes limits", by_admin or limits_kept)
+
+    deadlines_hold = quotas.all_changes(before.quotas, (_, was, now) => {
+      if now is some(quota) { is_fair_deadline(was?.grace_deadline, quota, tx.now) } else { true }
+    })
+
+    kept_deadlines =
+      tx.keeps_rule("a deadline is set once, and ends below the rearm level", deadlines_hold)
+    proved require kept_deadlines
+
+    by_server = tx.caller_id.starts_with("key:")  // That's how server/api_keys names a team's key.
+    reported = figures.all_changes(before.figures, (_, _, now) => if now is none {
+      by_admin
+    } else {
+      by_server
+    })
+
+    tx.guard_rule("only a file server reports usage", reported)
 
     own_address = accounts.all_changes(before.accounts, (_, was, now) => {
       now is none or now?.address == was?.address or was?.member == some(tx.user_id)
@@ -151,5 +225,24 @@ pub State is saved_state.Stored {
       servers.size() <= max_servers,
       message: "There are too many file servers.",
     )
+  }
+}
+
+// This is the spec's rule, stated apart from `Quota.updated`, which it checks.
+fn is_fair_deadline(earlier: Moment?, quota: Quota, now: Moment) -> Bool {
+  match (earlier, quota.grace_deadline) {
+    (none, none) => true
+    (none, some(deadline)) => quota.used_bytes > quota.limits.soft_bytes
+      and deadline == now + Duration.from_seconds(quota.limits.grace_seconds)
+    (some(first), some(second)) => first == second
+    (some(_), none) => quota.used_bytes < quota.limits.rearm_bytes
+  }
+}
+
+spec fn are_fair_deadlines(before: State, after: State, now: Moment) -> Bool {
+  every user: Text {
+    if after.quotas.row(user) is some(quota) {
+      is_fair_deadline(before.quotas.row(user)?.grace_deadline, quota, now)
+    }
   }
 }

@@ -47,6 +47,8 @@ fn send(mailer: Mailer, job: jobs.Job<Warning>) {
 // Returns none if the warning is no longer wanted, because the user has fallen below their rearm
 // level, has taken their address away or has been removed.
 fn recipient(state: State, warning: Warning) -> Text? {
+  claim if result is not none { result == state.accounts.row(warning.user)?.address }
+
   if state.quotas.get(warning.user)?.grace_deadline != some(warning.deadline) { return none }
   state.accounts.get(warning.user)?.address
 }

@@ -1,0 +1,72 @@
+// These tests break each rule in `State.rules` on purpose. The routes never do, so nothing else
+// would notice if a rule were weakened or removed.
+
+const limits = Limits { rearm_bytes: 80, soft_bytes: 100, hard_bytes: 200 }
+const start = Moment.epoch()
+const later = Moment.epoch() + 1h
+
+// Returns whether the rules let `caller` make this edit, an hour after Ann went above soft.
+fn is_allowed(caller: Str, make_edit: fn(edit State)) -> Bool {
+  var before = State {}
+  before.quotas.put("ann", Quota(limits).updated(limits, 150, start))
+  before.figures.put(("ann", "fs1"), Figure { bytes: 150, measured_at: start })
+  before.add_account("ann", "ann's id")
+
+  role = if caller == "admin" { admin_role } else { 0 }
+  var after = copy before, tx = saved_state.fake_tx(caller, later, role)
+  make_edit(edit after)
+  saved_state.run_rules(before, after, edit tx)
+  tx.broken_rule is none
+}
+
+test "only an admin changes limits" {
+  caller = each("admin", "ann's id", "key:1", "")
+  roomier = Limits { ..limits, hard_bytes: 300 }
+  expect (caller == "admin") == is_allowed(caller, state => {
+    state.quotas.put("ann", state.quota_of("ann").updated(roomier, 150, later))
+  })
+
+  expect (caller == "admin") == is_allowed(caller, state => state.quotas.remove("ann"))
+}
+
+test "a deadline can't be moved, cleared early or set to another time" {
+  fresh = Quota(limits)
+  expect is_allowed("admin", state => state.quotas.put("ann", fresh.updated(limits, 79, later)))
+  expect not is_allowed("admin", state => state.quotas.put("ann", fresh.updated(limits, 80, later)))
+  expect not is_allowed(
+    "admin",
+    state => state.quotas.put("ann", fresh.updated(limits, 150, later)),
+  )
+  expect is_allowed("admin", state => state.quotas.put("bo", fresh.updated(limits, 150, later)))
+  expect not is_allowed("admin", state => state.quotas.put("bo", fresh.updated(limits, 150, start)))
+}
+
+test "only a file server reports usage, and only an admin removes it" {
+  caller = each("admin", "ann's id", "key:1", "")
+  figure = Figure { bytes: 0, measured_at: later }
+  expect (caller == "key:1")
+    == is_allowed(caller, state => state.figures.put(("ann", "fs1"), figure))
+  expect (caller == "admin") == is_allowed(caller, state => state.figures.remove(("ann", "fs1")))
+}
+
+test "an older figure never replaces a newer one" {
+  figure = Figure { bytes: 0, measured_at: start - 1ms }
+  expect not is_allowed("key:1", state => state.figures.put(("ann", "fs1"), figure))
+}
+
+test "only a user changes their address" {
+  caller = each("admin", "ann's id", "bo's id", "key:1", "")
+  expect (caller == "ann's id")
+    == is_allowed(caller, state => state.set_address("ann", "a@example.com"))
+}
+
+test "there are at most 10,000 users and 100 file servers" {
+  extra = each(0, 1)
+  expect (extra == 0) == is_allowed("admin", state => {
+    for i in 1..10_000 + extra { state.quotas.put("{i}", Quota(limits)) }
+  })
+
+  expect (extra == 0) == is_allowed("admin", state => {
+    for i in 0..100 + extra { state.servers.put("{i}", FileServer {}) }
+  })
+}
