@@ -13,6 +13,7 @@ import ./users { UserView }
 
 pub fn add_routes(edit router: http.Router<Text>) {
   router.write("POST /users/:user/invitation", invite)
+  router.write("DELETE /users/:user/password", remove_password)
   router.write("POST /logout", log_out)
   router.read("GET /me", show_me)
 
@@ -24,18 +25,12 @@ pub fn add_routes(edit router: http.Router<Text>) {
   })
 }
 
-// Inviting someone again ends their password and sessions, which is how a forgotten one is
-// replaced.
+// This gets 409 for a user who has a password, so inviting everyone again locks nobody out.
 fn invite(admin: Staff<Text>, request: Request, user: Name) -> Response {
   code = auth.new_token()
   database.write(request, admin, (state, tx) => {
     _ = error.found(state.quotas.get(user))
-    permission = members.as_staff(admin)
-    if state.accounts.get(user) is some(known) {
-      members.set_password(edit tx, known.member, members.no_password(), permission, database)
-    }
-
-    member = password_reset.invite_by_hand(edit tx, user, code, permission, database)
+    member = password_reset.invite_by_hand(edit tx, user, code, members.as_staff(admin), database)
     if not state.accounts.has(user) {
       // Members' names ignore case, so this may be the open invitation of a user with another case.
       if state.user_of(member.id) is not none { fail error.conflict(code: "taken") }
@@ -43,6 +38,21 @@ fn invite(admin: Staff<Text>, request: Request, user: Name) -> Response {
     }
 
     http.json(201, json.object().put("user", user).finish()).with_token("code", code)
+  })
+}
+
+// Ends a forgotten or stolen password, and its sessions. The user can then be invited again.
+fn remove_password(admin: Staff<Text>, request: Request, user: Name) -> Response {
+  database.write(request, admin, (state, tx) => {
+    member_id = error.found(state.accounts.get(user)).member
+    members.set_password(
+      edit tx,
+      member_id,
+      members.no_password(),
+      members.as_staff(admin),
+      database,
+    )
+    http.empty(204)
   })
 }
 

@@ -20,10 +20,13 @@ test "an invitation works once, for a week, and only the newest" with scenarios 
   })
 }
 
-test "a second invitation replaces a forgotten password" with scenarios {
+test "a user is invited again only once an admin has removed their password" with scenarios {
   with_server(() => {
     admin = lab.log_in("root")
     ann = add_user(admin, "ann")
+    expect lab.invite(admin, "ann").status() == 409 and ann.get("/me").status() == 200
+
+    expect admin.delete("/users/ann/password").status() == 204
     code = lab.invite(admin, "ann").text_at("code")
     expect ann.get("/me").status() == 401
     expect anonymous().post("/login", `{"name":"ann","password":"ann password"}`).status() == 401
