@@ -113,7 +113,8 @@ fn State.record_figure(edit self, edit tx: Tx, user: Str, server: Str, figure: F
   previous = @figures.get((user, server))
   if previous is some(known) and known.measured_at > figure.measured_at { return false }
   @figures.put((user, server), figure)
-  if previous?.bytes != some(figure.bytes) { @recount(edit tx, user) }
+  growth = figure.bytes - (previous?.bytes else 0)
+  if growth != 0 { @add_usage(edit tx, user, growth) }
   true
 }
 
@@ -131,17 +132,17 @@ pub fn State.remove_server(edit self, edit tx: Tx, server: Str) {
   for done, user in users {
     invariant every i in done..users.size { @quotas.row(users[i]) == (old @quotas).row(users[i]) }
 
-    if not @figures.has((user, server)) { continue }
+    figure = @figures.get((user, server)) else continue
     @figures.remove((user, server))
-    @recount(edit tx, user)
+    @add_usage(edit tx, user, -figure.bytes)
   }
 }
 
-// Call this whenever a user's figures have changed.
-fn State.recount(edit self, edit tx: Tx, user: Str) {
-  var used_bytes: Usage = 0  // `max_servers` of the largest figure fit in an Int.
-  for row in @figures.all().under(user) { used_bytes += row.value().bytes }
-  @update_quota(edit tx, user, @quota_of(user).limits, used_bytes)
+// Keeps a user's usage equal to the sum of their figures. `max_servers` of the largest fit in an
+// Int.
+fn State.add_usage(edit self, edit tx: Tx, user: Str, growth: Int) {
+  quota = @quota_of(user)
+  @update_quota(edit tx, user, quota.limits, quota.used_bytes + growth)
 }
 
 // Every change to a quota comes through here, so that no crossing goes without its warning.
@@ -197,6 +198,10 @@ pub State is saved_state.Stored {
     })
 
     tx.guard_rule("only a file server reports usage", reported)
+
+    adds_up = figures.total_change(before.figures, figure => figure.bytes)
+      == quotas.total_change(before.quotas, quota => quota.used_bytes)
+    tx.guard_rule("usage moves by as much as the figures do", adds_up)
 
     own_address = accounts.all_changes(before.accounts, (_, was, now) => {
       now is none or now?.address == was?.address or was?.member == some(tx.user_id)

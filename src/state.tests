@@ -5,11 +5,17 @@ const limits = Limits { rearm_bytes: 80, soft_bytes: 100, hard_bytes: 200 }
 const start = Moment.epoch()
 const later = Moment.epoch() + 1h
 
+// Gives the user a new quota with this usage, as if they had no history.
+fn restart(edit state: State, user: Str, bytes: ByteCount, at: Moment) {
+  state.quotas.put(user, Quota(limits).updated(limits, bytes, at))
+  state.figures.put((user, "fs1"), Figure { bytes, measured_at: at })
+}
+
 // Returns whether the rules let `caller` make this edit, an hour after Ann went above soft.
 fn is_allowed(caller: Str, make_edit: fn(edit State)) -> Bool {
   var before = State {}
-  before.quotas.put("ann", Quota(limits).updated(limits, 150, start))
-  before.figures.put(("ann", "fs1"), Figure { bytes: 150, measured_at: start })
+  restart(edit before, "ann", 150, start)
+  restart(edit before, "bo", 0, start)
   before.add_account("ann", "ann's id")
 
   role = if caller == "admin" { admin_role } else { 0 }
@@ -26,32 +32,30 @@ test "only an admin changes limits" {
     state.quotas.put("ann", state.quota_of("ann").updated(roomier, 150, later))
   })
 
-  expect (caller == "admin") == is_allowed(caller, state => state.quotas.remove("ann"))
+  expect (caller == "admin") == is_allowed(caller, state => state.quotas.remove("bo"))
 }
 
 test "a deadline can't be moved, cleared early or set to another time" {
-  fresh = Quota(limits)
-  expect is_allowed("admin", state => state.quotas.put("ann", fresh.updated(limits, 79, later)))
-  expect not is_allowed("admin", state => state.quotas.put("ann", fresh.updated(limits, 80, later)))
-  expect not is_allowed(
-    "admin",
-    state => state.quotas.put("ann", fresh.updated(limits, 150, later)),
-  )
-  expect is_allowed("admin", state => state.quotas.put("bo", fresh.updated(limits, 150, later)))
-  expect not is_allowed("admin", state => state.quotas.put("bo", fresh.updated(limits, 150, start)))
+  expect is_allowed("key:1", state => restart(edit state, "ann", 79, later))
+  expect not is_allowed("key:1", state => restart(edit state, "ann", 80, later))
+  expect not is_allowed("key:1", state => restart(edit state, "ann", 150, later))
+  expect is_allowed("key:1", state => restart(edit state, "bo", 150, later))
+  expect not is_allowed("key:1", state => restart(edit state, "bo", 150, start))
 }
 
 test "only a file server reports usage, and only an admin removes it" {
   caller = each("admin", "ann's id", "key:1", "")
-  figure = Figure { bytes: 0, measured_at: later }
-  expect (caller == "key:1")
-    == is_allowed(caller, state => state.figures.put(("ann", "fs1"), figure))
-  expect (caller == "admin") == is_allowed(caller, state => state.figures.remove(("ann", "fs1")))
+  expect (caller == "key:1") == is_allowed(caller, state => restart(edit state, "bo", 5, later))
+  expect (caller == "admin") == is_allowed(caller, state => state.figures.remove(("bo", "fs1")))
+}
+
+test "usage moves by as much as the figures do" {
+  figure = Figure { bytes: 5, measured_at: later }
+  expect not is_allowed("key:1", state => state.figures.put(("bo", "fs1"), figure))
 }
 
 test "an older figure never replaces a newer one" {
-  figure = Figure { bytes: 0, measured_at: start - 1ms }
-  expect not is_allowed("key:1", state => state.figures.put(("ann", "fs1"), figure))
+  expect not is_allowed("key:1", state => restart(edit state, "bo", 5, start - 1ms))
 }
 
 test "only a user changes their address" {
@@ -63,7 +67,7 @@ test "only a user changes their address" {
 test "there are at most 10,000 users and 100 file servers" {
   extra = each(0, 1)
   expect (extra == 0) == is_allowed("admin", state => {
-    for i in 1..10_000 + extra { state.quotas.put("{i}", Quota(limits)) }
+    for i in 2..10_000 + extra { state.quotas.put("{i}", Quota(limits)) }
   })
 
   expect (extra == 0) == is_allowed("admin", state => {
