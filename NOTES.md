@@ -25,3 +25,31 @@
 5. My warnings go only to an address that I've confirmed.
 6. Only a file server's key can report my usage, and only an admin can change my limits.
 7. A report that arrives late never replaces a newer one.
+
+## Other rules
+
+- A new user starts at 0 bytes with no deadline, so their first figure above soft is a crossing.
+- New limits apply at once, as a report would. Lowering soft below a user's usage starts their grace
+  and warns them, and raising the rearm level above it clears their deadline. Changing the grace
+  period doesn't move a deadline that's already set.
+- Reaching the hard limit sends no mail of its own. If soft equals hard, a user who is exactly there
+  is blocked without a warning, since they aren't above soft.
+- Quotas apply whether or not the user has joined or confirmed an address.
+- A report's figures for names that have no quota aren't kept. Asking about such a name gets 404, and
+  the file server decides what to do.
+- A report is refused whole if a figure is out of range, a name comes twice, or `measured_at` is more
+  than five minutes ahead of the service's clock. Of two figures with the same time, the later to
+  arrive counts. Grace is counted from when the report arrives.
+- A file server that goes silent keeps its figures until an admin removes it.
+- A warning that the relay can't take is tried again until the relay rejects it for good, or the user
+  falls below their rearm level, removes their address or is removed. It goes to the address that
+  they have when it's sent.
+- If the service or its connection dies just as the relay takes a warning, it may be sent again. The
+  copy has the same Message-ID, which lets a mailbox hide it.
+- A user's address stays until they confirm another or remove it, even through a new invitation. It's
+  kept in lower case. One address is mailed at most five codes an hour.
+- Whoever holds an invitation's code can use it, including the admin who made it.
+- A name is 1 to 64 letters, digits or `. _ - @`. Case matters for quotas but not for logging in, so of
+  `ann` and `Ann` only one can be invited, and a user who has an admin's name can't be.
+- There can be 10,000 users and 100 file servers. A limit or a figure is under 2^53 bytes, and a grace
+  period is from 0 seconds to ten years.
