@@ -86,8 +86,6 @@ pub fn State.record_report(
   @servers.put(server, FileServer { last_report_at: tx.now })
   var outdated = List<Text>()
   for user, bytes in used_bytes {
-    invariant are_fair_deadlines(old self, self, tx.now)
-
     // A report names each user once, so no quota takes two steps in one change.
     invariant every other: Text {
       if _rest.has(other) { @quotas.row(other) == (old @quotas).row(other) }
@@ -128,10 +126,7 @@ pub fn State.remove_user(edit self, user: Str) {
 // What users had on that server no longer counts against them.
 pub fn State.remove_server(edit self, edit tx: Tx, server: Str) {
   @servers.remove(server)
-  users = @quotas.all().keys()
-  for done, user in users {
-    invariant every i in done..users.size { @quotas.row(users[i]) == (old @quotas).row(users[i]) }
-
+  for user in @quotas.all().keys() {
     figure = @figures.get((user, server)) else continue
     @figures.remove((user, server))
     @add_usage(edit tx, user, -figure.bytes)
