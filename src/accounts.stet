@@ -7,8 +7,9 @@ import server/auth
 import server/http { Anyone, NoLimit, Request, Response, SignedIn, Staff }
 import server/members
 import server/password_reset
+import server/saved_state
 import server/verbs { Verbs }
-import ./state { database, Name }
+import ./state { database, Name, State }
 import ./users { UserView }
 
 pub fn add_routes(edit router: http.Router<Text>) {
@@ -87,6 +88,13 @@ fn change_password(caller: SignedIn<Text>, request: Request, new: NewPassword) -
 
 // An admin has no quota, and so gets 404.
 fn show_me(caller: SignedIn<Text>) -> UserView {
+  claim if succeeds {
+    last saved_state.Database<State>.state returned saved
+      and last Clock.now returned now
+      and saved.accounts.row(result.user)?.member == some(caller.id)
+      and result.is_right(saved, now)
+  }
+
   state = database.state()
   users.view(state, error.found(state.user_of(caller.id)), Clock.now())
 }

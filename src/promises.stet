@@ -44,6 +44,18 @@ pub proof fn no_false_alarm(quota: Quota, reading: Reading) {
   claim not quota.updated(reading.limits, reading.used_bytes, reading.at).has_crossed_since(quota)
 }
 
+// What someone is told of their standing never contradicts whether they may write.
+pub proof fn standing_explains_refusal(quota: Quota, now: Moment) {
+  claim quota.may_write(now) == (quota.standing(now) is :within_quota | :in_grace)
+}
+
+// Waiting never lifts a block.
+pub proof fn time_never_unblocks(quota: Quota, now: Moment, later: Moment) {
+  require now <= later
+
+  claim if quota.may_write(later) { quota.may_write(now) }
+}
+
 // Getting under soft lets a user write again, whatever came before.
 pub proof fn cleaning_up_unblocks(quota: Quota, used_bytes: Usage, at: Moment, now: Moment) {
   require used_bytes < quota.limits.soft_bytes

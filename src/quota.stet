@@ -78,6 +78,15 @@ pub fn Quota.has_crossed_since(self, earlier: Quota) -> Bool {
 pub type Standing = within_quota | in_grace | grace_expired | at_hard_limit
 
 pub fn Quota.standing(self, now: Moment) -> Standing {
+  spec is_between = @limits.soft_bytes < @used_bytes < @limits.hard_bytes
+  claim never panics
+  claim match result {
+    :within_quota => @used_bytes <= @limits.soft_bytes and @used_bytes < @limits.hard_bytes
+    :in_grace => is_between and @grace_deadline is some(deadline) and now < deadline
+    :grace_expired => is_between and @grace_deadline is some(deadline) and now >= deadline
+    :at_hard_limit => @used_bytes >= @limits.hard_bytes
+  }
+
   if @used_bytes >= @limits.hard_bytes { return :at_hard_limit }
   if @used_bytes <= @limits.soft_bytes { return :within_quota }
   deadline = @grace_deadline else panic("usage above soft has a deadline")

@@ -3,9 +3,10 @@ import error
 import json { Json }
 import server/api_keys
 import server/http { Request, Response, SignedIn }
+import server/saved_state
 import server/verbs { Verbs }
 import ./quota { ByteCount, Quota, Standing }
-import ./state { database, Name }
+import ./state { database, Name, State }
 
 // A figure from further ahead than this would shut out the true ones that follow it.
 const max_clock_lead = 5m
@@ -22,8 +23,16 @@ pub fn add_routes(edit router: http.Router<Text>) {
 
 data Decision is Json { user: Text, may_write: Bool, standing: Standing }
 
+// Whether this is the right decision for the user whom it names.
+spec fn Decision.is_right(self, state: State, now: Moment) -> Bool {
+  state.quotas.row(@user) is some(quota)
+    and @may_write == quota.may_write(now)
+    and @standing == quota.standing(now)
+}
+
 fn decision(user: Str, quota: Quota, now: Moment) -> Decision {
   claim result.user == user and result.may_write == quota.may_write(now)
+  claim result.standing == quota.standing(now)
 
   Decision { user, may_write: quota.may_write(now), standing: quota.standing(now) }
 }
@@ -45,28 +54,53 @@ fn take_report(caller: SignedIn<Text>, request: Request, sent: Report) -> Respon
     }
 
     outdated = state.record_report(edit tx, server, sent.measured_at, sent.used_bytes)
-    var receipt = Receipt { outdated }
-    for user, _ in sent.used_bytes {
-      if state.has_user(user) {
-        receipt.decisions.push(decision(user, state.quota_of(user), tx.now))
-      } else {
-        receipt.unknown.push(user)
-      }
-    }
-
-    http.json_of(200, receipt)
+    http.json_of(200, receipt_for(state, sent, outdated, tx.now))
   })
+}
+
+fn receipt_for(state: State, sent: Report, outdated: List<Text>, now: Moment) -> Receipt {
+  claim every made in result.decisions { made.is_right(state, now) }
+  claim every user, _ in sent.used_bytes {
+    if state.has_user(user) {
+      any made in result.decisions { made.user == user }
+    } else {
+      result.unknown.has(user)
+    }
+  }
+
+  var receipt = Receipt { outdated }
+  for user, _ in sent.used_bytes {
+    if state.has_user(user) {
+      receipt.decisions.push(decision(user, state.quota_of(user), now))
+    } else {
+      receipt.unknown.push(user)
+    }
+  }
+
+  receipt
 }
 
 data Decisions is Json { decisions: List<Decision> }
 
 fn list_decisions(_: SignedIn<Text>, request: Request) -> Decisions {
   now = Clock.now()
-  database.read(request, state => Decisions {
-    decisions: state.quotas.all().to_list().map(((user, quota)) => decision(user, quota, now)),
-  })
+  database.read(request, state => Decisions { decisions: all_decisions(state, now) })
+}
+
+fn all_decisions(state: State, now: Moment) -> List<Decision> {
+  claim every made in result { made.is_right(state, now) }
+  claim result.map(made => made.user) == state.quotas.entries().map(((user, _)) => user)
+
+  state.quotas.all().to_list().map(((user, quota)) => decision(user, quota, now))
 }
 
 fn show_decision(_: SignedIn<Text>, user: Name) -> Decision {
+  claim if succeeds {
+    result.user == user
+      and last saved_state.Database<State>.state returned state
+      and last Clock.now returned now
+      and result.is_right(state, now)
+  }
+
   decision(user, error.found(database.state().quotas.get(user)), Clock.now())
 }

@@ -3,6 +3,7 @@ import error
 import json { Json }
 import server/http { Request, Response, Staff }
 import server/members
+import server/saved_state
 import server/verbs { Verbs }
 import ./quota { Limits, Standing }
 import ./state { database, Name, State }
@@ -31,8 +32,27 @@ pub data UserView {
 
 pub UserView is Json { writes_null = true }
 
+// Whether all of this is true of the user whom it names.
+pub spec fn UserView.is_right(self, state: State, now: Moment) -> Bool {
+  state.quotas.row(@user) is some(quota)
+    and @limits == quota.limits
+    and @used_bytes == quota.used_bytes
+    and @may_write == quota.may_write(now)
+    and @standing == quota.standing(now)
+    and @grace_deadline == quota.grace_deadline
+    and @address == state.accounts.row(@user)?.address
+    and every shown in @servers {
+      state.figures.row((@user, shown.server)) is some(figure)
+        and shown.used_bytes == figure.bytes
+        and shown.measured_at == figure.measured_at
+    }
+}
+
 // Fails with 404 if there's no such user.
 pub fn view(state: State, user: Str, now: Moment) -> UserView {
+  claim succeeds == (state.quotas.row(user) is not none)
+  claim if succeeds { result.user == user and result.is_right(state, now) }
+
   quota = error.found(state.quotas.get(user))
   UserView {
     user,
@@ -57,12 +77,27 @@ UserPage is Json { writes_null = true }
 fn list(_: Staff<Text>, request: Request, wanted: Wanted) -> UserPage {
   now = Clock.now()
   database.read(request, state => {
-    page = state.quotas.all().page(wanted.from, wanted.limit, (user, _) => view(state, user, now))
-    UserPage { users: page.items, next: page.next }
+    claim if succeeds {
+      every shown in result.users { shown.is_right(state, now) }
+    }
+
+    page = state.quotas.all().page(wanted.from, wanted.limit, (user, _) => user)
+    var users = List<UserView>()
+    for user in page.items { users.push(view(state, user, now)) }
+    UserPage { users, next: page.next }
   })
 }
 
-fn show(_: Staff<Text>, user: Name) -> UserView { view(database.state(), user, Clock.now()) }
+fn show(_: Staff<Text>, user: Name) -> UserView {
+  claim if succeeds {
+    result.user == user
+      and last saved_state.Database<State>.state returned state
+      and last Clock.now returned now
+      and result.is_right(state, now)
+  }
+
+  view(database.state(), user, Clock.now())
+}
 
 fn set_limits(admin: Staff<Text>, request: Request, user: Name, limits: Limits) -> Response {
   database.write(request, admin, (state, tx) => {
