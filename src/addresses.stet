@@ -17,10 +17,15 @@ pub fn add_routes(edit router: http.Router<Text>, mailer: Mailer) {
   router.write("PUT /me/address", confirm)
   router.write("DELETE /me/address", remove)
   router.background(() => {
-    email_codes.send_codes(database, (address, code) => {
-      mailer.send(address, "Confirm your address for disk quota warnings", code_text(code))
-    })
+    email_codes.send_codes(database, (address, code) => send_code(mailer, address, code))
   })
+}
+
+// This is the only mail that an unconfirmed address gets.
+fn send_code(mailer: Mailer, address: smtp.Address, code: Str) {
+  claim before Mailer.send(_, to, _, body, _) { to == address and body == code_text(code) }
+
+  mailer.send(address, "Confirm your address for disk quota warnings", code_text(code))
 }
 
 fn code_text(code: Str) -> Text {
@@ -55,8 +60,10 @@ fn confirm(caller: SignedIn<Text>, request: Request, sent: Confirmation) -> Resp
 }
 
 fn confirm_address(edit state: State, edit tx: Tx, user: Str, sent: Confirmation) {
-  claim before State.set_address(_, _, saved) {
-    saved is some(vouched) and email_codes.use_up(_, vouched, _, _) returned _
+  claim before State.set_address(_, owner, saved) {
+    owner == user
+      and saved is some(vouched)
+      and email_codes.use_up(_, vouched, sent.code, _) returned _
   }
 
   // The code went to the address in lower case, so that's the spelling which it vouches for.

@@ -24,6 +24,17 @@ pub fn from_settings() -> Mailer {
 // Makes one try, for a job. Pass a `key` only if every try sends the same text, and mailboxes can
 // then hide a second copy.
 pub fn Mailer.send(self, to: smtp.Address, subject: Str, text: Str, key: Str = "") {
+  claim never uses network except [mail.try_send_smtp]
+  claim mail.try_send_smtp.calls.size <= 1
+  claim if succeeds { mail.try_send_smtp returned :done(_) }
+  claim before mail.try_send_smtp(_, sent_key, sent, _, _) {
+    sent.to.map(mailbox => mailbox.address) == [to]
+      and sent.cc.is_empty()
+      and sent.bcc.is_empty()
+      and sent.text == text
+      and sent_key == key
+  }
+
   message = smtp.Mail {
     sender: smtp.Mailbox { name: "Disk quotas", address: @sender },
     to: [smtp.Mailbox { name: "", address: to }],

@@ -22,6 +22,8 @@ import ./warnings
 claim never uses quota.Quota.updated except [state.State.update_quota]
 claim never uses warnings.queue except [state.State.update_quota]
 claim never uses state.State.set_address except [addresses.confirm_address, addresses.remove]
+claim never uses network except [http.serve, Mailer.send]
+claim never uses Mailer.send except [warnings.send, addresses.send_code]
 
 fn add_routes(edit router: http.Router<Text>, mailer: Mailer) {
   from mailer

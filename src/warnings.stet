@@ -21,10 +21,18 @@ Warnings is jobs.Queue {
   Value = Warning
 }
 
-pub fn queue(edit tx: Tx, user: Str, quota: Quota) {
+fn Warning.new(user: Str, quota: Quota) -> Warning {
+  claim result.user == user and result.used_bytes == quota.used_bytes
+  claim result.limits == quota.limits and some(result.deadline) == quota.grace_deadline
+
   deadline = quota.grace_deadline else panic("a crossing sets a deadline")
-  warning = Warning { user, used_bytes: quota.used_bytes, limits: quota.limits, deadline }
-  Warnings {}.add(edit tx, user, warning)
+  Warning { user, used_bytes: quota.used_bytes, limits: quota.limits, deadline }
+}
+
+pub fn queue(edit tx: Tx, user: Str, quota: Quota) {
+  claim jobs.Queue.add.calls.size == 1
+
+  Warnings {}.add(edit tx, user, Warning(user, quota))
 }
 
 pub fn add_sender(edit router: http.Router<Text>, mailer: Mailer) {
@@ -39,14 +47,38 @@ pub fn add_sender(edit router: http.Router<Text>, mailer: Mailer) {
 }
 
 fn send(mailer: Mailer, job: jobs.Job<Warning>) {
+  // A try mails this warning, at most once, to the address that its user has now.
+  claim Mailer.send.calls.size <= 1
+  claim before Mailer.send(_, mailed_to, _, body, key) {
+    last saved_state.Database<State>.state returned state
+      and is_wanted(state, job.value)
+      and state.accounts.row(job.value.user)?.address is some(confirmed)
+      and smtp.Address.parse_international(confirmed) == some(mailed_to)
+      and body == text(job.value)
+      and key == job.idempotency_key
+  }
+
+  // The job ends only once the relay has the mail, or it's no longer wanted.
+  claim if succeeds {
+    Mailer.send returned _
+      or (last saved_state.Database<State>.state returned state and not is_wanted(state, job.value))
+  }
+
   address = recipient(database.state(), job.value) else return
   to = smtp.Address.parse_international(address) else panic("a confirmed address is valid")
   mailer.send(to, "You're over your disk quota", text(job.value), key: job.idempotency_key)
 }
 
-// Returns none if the warning is no longer wanted, because the user has fallen below their rearm
-// level, has taken their address away or has been removed.
+// A warning is wanted until its user falls below their rearm level, takes their address away or is
+// removed.
+spec fn is_wanted(state: State, warning: Warning) -> Bool {
+  state.quotas.row(warning.user) is some(quota)
+    and quota.grace_deadline == some(warning.deadline)
+    and state.accounts.row(warning.user)?.address is not none
+}
+
 fn recipient(state: State, warning: Warning) -> Text? {
+  claim (result is not none) == is_wanted(state, warning)
   claim if result is not none { result == state.accounts.row(warning.user)?.address }
 
   if state.quotas.get(warning.user)?.grace_deadline != some(warning.deadline) { return none }

@@ -108,6 +108,38 @@ test "a waiting warning isn't sent once its address or its user has gone" with s
   })
 }
 
+test "a waiting warning goes to the address that its user has when it's sent" with scenarios {
+  with_ann(Cast { fs1, ann, .. } => {
+    code = lab.mailed_code(ann, "new@example.com")
+    set_peer("smtp", :down)
+    report_each(fs1, [101])
+    expect lab.confirm(ann, "new@example.com", code).status() == 200
+
+    since = checkpoint()
+    set_peer("smtp", :ok)
+    wait(30m, jumps: 10)
+    expect since.outgoing_calls("MAIL").size == 1
+    expect since.places_reached("(101 bytes)") == [:mail("new@example.com")]
+  })
+}
+
+test "a waiting warning doesn't pass to the next user with that name" with scenarios {
+  with_ann(Cast { admin, fs1, .. } => {
+    code = lab.mailed_code(lab.add_user(admin, "bo"), "new@example.com")
+    set_peer("smtp", :down)
+    report_each(fs1, [101])
+    expect admin.delete("/users/ann").status() == 204
+    expect lab.confirm(lab.add_user(admin, "ann"), "new@example.com", code).status() == 200
+    report_each(fs1, [102])
+
+    since = checkpoint()
+    set_peer("smtp", :ok)
+    wait(30m, jumps: 10)
+    expect since.outgoing_calls("MAIL").size == 1
+    expect since.places_reached("(102 bytes)") == [:mail("new@example.com")]
+  })
+}
+
 test "whatever fails, a crossing is mailed, and any copy has the same id" with scenarios {
   with_ann(Cast { fs1, .. } => {
     since = checkpoint()
