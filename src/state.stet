@@ -194,9 +194,8 @@ pub State is saved_state.Stored {
 
     tx.guard_rule("only a file server reports usage", reported)
 
-    adds_up = figures.total_change(before.figures, figure => figure.bytes)
-      == quotas.total_change(before.quotas, quota => quota.used_bytes)
-    tx.guard_rule("usage moves by as much as the figures do", adds_up)
+    adds_up = usage_follows_figures(before, after)
+    tx.guard_rule("a user's usage moves by as much as their own figures do", adds_up)
 
     own_address = accounts.all_changes(before.accounts, (_, was, now) => {
       now is none or now?.address == was?.address or was?.member == some(tx.user_id)
@@ -226,6 +225,23 @@ pub State is saved_state.Stored {
       message: "There are too many file servers.",
     )
   }
+}
+
+// This reads only the rows that changed, since a full report would have a million figures to add
+// up.
+fn usage_follows_figures(before: State, after: State) -> Bool {
+  var unexplained = Map<Text, Int>()  // bytes, by user
+  _ = after.quotas.all_changes(before.quotas, (user, was, now) => {
+    unexplained[user] = (now?.used_bytes else 0) - (was?.used_bytes else 0)
+    true
+  })
+
+  _ = after.figures.all_changes(before.figures, ((user, _), was, now) => {
+    unexplained.get_or_insert(user, 0) -= (now?.bytes else 0) - (was?.bytes else 0)
+    true
+  })
+
+  unexplained.all((_, bytes) => bytes == 0)
 }
 
 // This is the spec's rule, stated apart from `Quota.updated`, which it checks.

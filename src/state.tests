@@ -11,6 +11,12 @@ fn restart(edit state: State, user: Str, bytes: ByteCount, at: Moment) {
   state.figures.put((user, "fs1"), Figure { bytes, measured_at: at })
 }
 
+// Adds to the user's usage, and leaves their figures alone.
+fn charge(edit state: State, user: Str, bytes: Int) {
+  quota = state.quota_of(user)
+  state.quotas.put(user, quota.updated(limits, quota.used_bytes + bytes, later))
+}
+
 // Returns whether the rules let `caller` make this edit, an hour after Ann went above soft.
 fn is_allowed(caller: Str, make_edit: fn(edit State)) -> Bool {
   var before = State {}
@@ -49,9 +55,27 @@ test "only a file server reports usage, and only an admin removes it" {
   expect (caller == "admin") == is_allowed(caller, state => state.figures.remove(("bo", "fs1")))
 }
 
-test "usage moves by as much as the figures do" {
+test "a user's usage moves by as much as their own figures do" {
   figure = Figure { bytes: 5, measured_at: later }
   expect not is_allowed("key:1", state => state.figures.put(("bo", "fs1"), figure))
+  expect not is_allowed("key:1", state => charge(edit state, "bo", 5))
+
+  charged = each("ann", "bo")
+  expect (charged == "bo") == is_allowed("key:1", state => {
+    state.figures.put(("bo", "fs1"), figure)
+    charge(edit state, charged, 5)
+  })
+}
+
+test "usage can't pass from one user to another, or outlast its user or its figure" {
+  expect not is_allowed("key:1", state => {
+    charge(edit state, "ann", -5)
+    charge(edit state, "bo", 5)
+  })
+
+  expect not is_allowed("admin", state => state.quotas.remove("ann"))
+  expect not is_allowed("admin", state => state.figures.remove(("ann", "fs1")))
+  expect is_allowed("admin", state => state.remove_user("ann"))
 }
 
 test "an older figure never replaces a newer one" {
