@@ -1,4 +1,6 @@
 // The stored data, and the rules that every change to it has to follow.
+part validity
+
 import server/saved_state { Tx }
 import server/store
 import ./quota { ByteCount, Limits, Quota, Usage }
@@ -69,6 +71,8 @@ pub fn State.set_address(edit self, user: Str, address: Text?) {
 
 // Adds the user if they're new.
 pub fn State.set_limits(edit self, edit tx: Tx, user: Name, limits: Limits) {
+  claim if (old self).adds_up() { @adds_up() }
+
   if not @quotas.has(user) { @quotas.insert(user, Quota(limits)) }
   @update_quota(edit tx, user, limits, @quota_of(user).used_bytes)
 }
@@ -82,6 +86,7 @@ pub fn State.record_report(
   used_bytes: Map<Text, ByteCount>,
 ) -> List<Text> {
   claim are_fair_deadlines(old self, self, tx.now)
+  claim if (old self).adds_up() { @adds_up() }
 
   @servers.put(server, FileServer { last_report_at: tx.now })
   var outdated = List<Text>()
@@ -90,6 +95,8 @@ pub fn State.record_report(
     invariant every other: Text {
       if _rest.has(other) { @quotas.row(other) == (old @quotas).row(other) }
     }
+
+    invariant if (old self).adds_up() { @adds_up() }
 
     if not @has_user(user) { continue }
     if not @record_figure(edit tx, user, server, Figure { bytes, measured_at }) {
@@ -103,6 +110,7 @@ pub fn State.record_report(
 // Returns false, and changes nothing, if the server has already sent a newer figure. Of two with
 // the same time, the later to arrive wins, since a server may only count whole seconds.
 fn State.record_figure(edit self, edit tx: Tx, user: Str, server: Str, figure: Figure) -> Bool {
+  claim if (old self).adds_up() { @adds_up() }
   claim @quotas.differs_only_at(old @quotas, user)
   claim if @quotas.row(user) is some(quota) {
     is_fair_deadline((old @quotas).row(user)?.grace_deadline, quota, tx.now)
@@ -117,16 +125,43 @@ fn State.record_figure(edit self, edit tx: Tx, user: Str, server: Str, figure: F
 }
 
 pub fn State.remove_user(edit self, user: Str) {
+  claim if (old self).adds_up() { @adds_up() }
+
   State { quotas: _, figures: _, accounts: _, servers: _ } = self  // A new table has to be listed.
   @quotas.remove(user)
   @accounts.remove(user)
-  _ = @figures.remove_range(:under(user))
+  keys = @figures.keys_in(:under(user))
+  for done, key in keys {
+    invariant every other: Text {
+      if other != user { @figures_total(other) == (old self).figures_total(other) }
+    }
+
+    invariant every i in 0..done { @figures.row(keys[i]) is none }
+
+    @figures.remove(key)
+  }
+
+  prove every ((owner, _), _) in @figures.entries() { owner != user }
 }
 
 // What users had on that server no longer counts against them.
 pub fn State.remove_server(edit self, edit tx: Tx, server: Str) {
+  claim if (old self).adds_up() { @adds_up() }
+  claim if (old self).has_no_orphans() { @has_no_orphans() }
+
   @servers.remove(server)
-  for user in @quotas.all().keys() {
+  users = @quotas.all().keys()
+  for done, user in users {
+    invariant if (old self).adds_up() { @adds_up() }
+    invariant every i in 0..done { @figures.row((users[i], server)) is none }
+    invariant every key: (Text, Text) {
+      @figures.row(key) is none or @figures.row(key) == (old @figures).row(key)
+    }
+
+    invariant every other: Text {
+      (@quotas.row(other) is none) == ((old @quotas).row(other) is none)
+    }
+
     figure = @figures.get((user, server)) else continue
     @figures.remove((user, server))
     @add_usage(edit tx, user, -figure.bytes)
@@ -224,6 +259,11 @@ pub State is saved_state.Stored {
       servers.size() <= max_servers,
       message: "There are too many file servers.",
     )
+
+    if not tx.skips_proof {
+      proved require if before.adds_up() { after.adds_up() }
+      proved require if before.has_no_orphans() { after.has_no_orphans() }
+    }
   }
 }
 
