@@ -46,7 +46,11 @@ pub State is store.Tables
 pub const database = saved_state.Database<State>.new()
 
 // This takes any text, even one that's too long to be a key.
-pub fn State.has_user(self, text: Str) -> Bool { is_name(text) and @quotas.has(text) }
+pub fn State.has_user(self, text: Str) -> Bool {
+  claim result == (is_name(text) and @quotas.row(text) is not none)
+
+  is_name(text) and @quotas.has(text)
+}
 
 // The user has to have a quota.
 pub fn State.quota_of(self, user: Str) -> Quota {
@@ -71,6 +75,8 @@ pub fn State.set_address(edit self, user: Str, address: Text?) {
 
 // Adds the user if they're new.
 pub fn State.set_limits(edit self, edit tx: Tx, user: Name, limits: Limits) {
+  claim @quotas.row(user)?.limits == some(limits) and @quotas.differs_only_at(old @quotas, user)
+  claim identical(@figures, old @figures)
   claim if (old self).adds_up() { @adds_up() }
 
   if not @quotas.has(user) { @quotas.insert(user, Quota(limits)) }
@@ -85,6 +91,11 @@ pub fn State.record_report(
   measured_at: Moment,
   used_bytes: Map<Text, ByteCount>,
 ) -> List<Text> {
+  // Each figure for a user is kept, unless that server has sent a newer one, and no other changes.
+  claim every key: (Text, Text) {
+    @figures.row(key) == (old self).figure_after(key, server, measured_at, used_bytes)
+  }
+
   claim are_fair_deadlines(old self, self, tx.now)
   claim if (old self).adds_up() { @adds_up() }
 
@@ -96,6 +107,15 @@ pub fn State.record_report(
       if _rest.has(other) { @quotas.row(other) == (old @quotas).row(other) }
     }
 
+    invariant every key: (Text, Text) {
+      @figures.row(key)
+        == if _rest.has(key.0) {
+          (old @figures).row(key)
+        } else {
+          (old self).figure_after(key, server, measured_at, used_bytes)
+        }
+    }
+
     invariant if (old self).adds_up() { @adds_up() }
 
     if not @has_user(user) { continue }
@@ -105,6 +125,24 @@ pub fn State.record_report(
   }
 
   outdated
+}
+
+// The figure that a report should leave under this user and server.
+spec fn State.figure_after(
+  self,
+  key: (Text, Text),
+  server: Str,
+  measured_at: Moment,
+  used_bytes: Map<Text, ByteCount>,
+) -> Figure? {
+  known = @figures.row(key)
+  bytes = used_bytes.get(key.0) else return known
+  is_late = known is some(figure) and measured_at < figure.measured_at
+  if key.1 == server and @has_user(key.0) and not is_late {
+    Figure { bytes, measured_at }
+  } else {
+    known
+  }
 }
 
 // Returns false, and changes nothing, if the server has already sent a newer figure. Of two with
@@ -146,6 +184,11 @@ pub fn State.remove_user(edit self, user: Str) {
 
 // What users had on that server no longer counts against them.
 pub fn State.remove_server(edit self, edit tx: Tx, server: Str) {
+  claim @servers.row(server) is none
+  claim every key: (Text, Text) {
+    if key.1 != server { @figures.row(key) == (old @figures).row(key) }
+  }
+
   claim if (old self).adds_up() { @adds_up() }
   claim if (old self).has_no_orphans() { @has_no_orphans() }
 
@@ -236,7 +279,8 @@ pub State is saved_state.Stored {
       now is none or now?.address == was?.address or was?.member == some(tx.user_id)
     })
 
-    tx.guard_rule("only a user changes their address", own_address)
+    kept_addresses = tx.keeps_rule("only a user changes their address", own_address)
+    proved require kept_addresses
 
     in_order = figures.all_changes(before.figures, (_, was, now) => {
       if was is some(earlier) and now is some(later) {
@@ -246,7 +290,8 @@ pub State is saved_state.Stored {
       }
     })
 
-    tx.guard_rule("an older figure never replaces a newer one", in_order)
+    kept_order = tx.keeps_rule("an older figure never replaces a newer one", in_order)
+    proved require kept_order
 
     tx.guard_rule(
       "there are at most 10,000 users",
