@@ -1,0 +1,108 @@
+// The rules that every change to the stored data has to follow.
+part of state
+
+pub State is saved_state.Stored {
+  keeps_members = true
+  keeps_jobs = true
+
+  // This runs after every change, whichever route made it. If a rule is broken, nothing is saved.
+  fn rules(before: State, after: State, edit tx: Tx) {
+    // A new table won't compile until it's listed here.
+    State { quotas, figures, accounts, servers } = after
+    by_admin = tx.role >= admin_role
+
+    limits_kept = quotas.all_changes(before.quotas, (_, was, now) => was?.limits == now?.limits)
+    tx.guard_rule("only an admin changes limits", by_admin or limits_kept)
+
+    deadlines_hold = quotas.all_changes(before.quotas, (_, was, now) => {
+      if now is some(quota) { is_fair_deadline(was?.grace_deadline, quota, tx.now) } else { true }
+    })
+
+    kept_deadlines =
+      tx.keeps_rule("a deadline is set once, and ends below the rearm level", deadlines_hold)
+    proved require kept_deadlines
+
+    by_server = tx.caller_id.starts_with("key:")  // That's how server/api_keys names a team's key.
+    reported = figures.all_changes(before.figures, (_, _, now) => if now is none {
+      by_admin
+    } else {
+      by_server
+    })
+
+    tx.guard_rule("only a file server reports usage", reported)
+
+    adds_up = usage_follows_figures(before, after)
+    tx.guard_rule("a user's usage moves by as much as their own figures do", adds_up)
+
+    own_address = accounts.all_changes(before.accounts, (_, was, now) => {
+      now is none or now?.address == was?.address or was?.member == some(tx.user_id)
+    })
+
+    kept_addresses = tx.keeps_rule("only a user changes their address", own_address)
+    proved require kept_addresses
+
+    in_order = figures.all_changes(before.figures, (_, was, now) => {
+      if was is some(earlier) and now is some(later) {
+        earlier.measured_at <= later.measured_at
+      } else {
+        true
+      }
+    })
+
+    kept_order = tx.keeps_rule("an older figure never replaces a newer one", in_order)
+    proved require kept_order
+
+    tx.guard_rule(
+      "there are at most 10,000 users",
+      quotas.size() <= max_users,
+      message: "There are too many users.",
+    )
+
+    tx.guard_rule(
+      "there are at most 100 file servers",
+      servers.size() <= max_servers,
+      message: "There are too many file servers.",
+    )
+
+    if not tx.skips_proof {
+      proved require if before.adds_up() { after.adds_up() }
+      proved require if before.has_no_orphans() { after.has_no_orphans() }
+    }
+  }
+}
+
+// This reads only the rows that changed, since a full report would have a million figures to add
+// up.
+fn usage_follows_figures(before: State, after: State) -> Bool {
+  var unexplained = Map<Text, Int>()  // bytes, by user
+  _ = after.quotas.all_changes(before.quotas, (user, was, now) => {
+    unexplained[user] = (now?.used_bytes else 0) - (was?.used_bytes else 0)
+    true
+  })
+
+  _ = after.figures.all_changes(before.figures, ((user, _), was, now) => {
+    unexplained.get_or_insert(user, 0) -= (now?.bytes else 0) - (was?.bytes else 0)
+    true
+  })
+
+  unexplained.all((_, bytes) => bytes == 0)
+}
+
+// This is the spec's rule, stated apart from `Quota.updated`, which it checks.
+fn is_fair_deadline(earlier: Moment?, quota: Quota, now: Moment) -> Bool {
+  match (earlier, quota.grace_deadline) {
+    (none, none) => true
+    (none, some(deadline)) => quota.used_bytes > quota.limits.soft_bytes
+      and deadline == now + Duration.from_seconds(quota.limits.grace_seconds)
+    (some(first), some(second)) => first == second
+    (some(_), none) => quota.used_bytes < quota.limits.rearm_bytes
+  }
+}
+
+spec fn are_fair_deadlines(before: State, after: State, now: Moment) -> Bool {
+  every user: Text {
+    if after.quotas.row(user) is some(quota) {
+      is_fair_deadline(before.quotas.row(user)?.grace_deadline, quota, now)
+    }
+  }
+}
