@@ -22,14 +22,14 @@ pub State is saved_state.Stored {
       tx.keeps_rule("a deadline is set once, and ends below the rearm level", deadlines_hold)
     proved require kept_deadlines
 
-    by_server = tx.caller_id.starts_with("key:")  // That's how server/api_keys names a team's key.
-    reported = figures.all_changes(before.figures, (_, _, now) => if now is none {
+    reporter = server_of_caller(before, tx)
+    reported = figures.all_changes(before.figures, ((_, server), _, now) => if now is none {
       by_admin
     } else {
-      by_server
+      reporter == some(server)
     })
 
-    tx.guard_rule("only a file server reports usage", reported)
+    tx.guard_rule("only a file server's own key reports its figures", reported)
 
     adds_up = usage_follows_figures(before, after)
     tx.guard_rule("a user's usage moves by as much as their own figures do", adds_up)
@@ -69,6 +69,16 @@ pub State is saved_state.Stored {
       proved require if before.has_no_orphans() { after.has_no_orphans() }
     }
   }
+}
+
+// Returns the file server whose key the change is made with. It doesn't trust the route to say.
+fn server_of_caller(state: State, tx: Tx) -> Text? {
+  key_id = try tx.caller_id.strip_prefix("key:")  // That's how server/api_keys names a team's key.
+  for server in state.servers.all().keys() {
+    if api_keys.list(tx.members, :team(server)).any(key => key.id == key_id) { return server }
+  }
+
+  none
 }
 
 // This reads only the rows that changed, since a full report would have a million figures to add

@@ -1,6 +1,7 @@
 // The stored data, and the changes that routes make to it.
 part rules, validity
 
+import server/api_keys
 import server/saved_state { Tx }
 import server/store
 import ./quota { ByteCount, Limits, Quota, Usage }
