@@ -12,7 +12,21 @@ pub State is saved_state.Stored {
     by_admin = tx.role >= admin_role
 
     limits_kept = quotas.all_changes(before.quotas, (_, was, now) => was?.limits == now?.limits)
-    tx.guard_rule("only an admin changes limits", by_admin or limits_kept)
+    kept_limits = tx.keeps_rule("only an admin changes limits", by_admin or limits_kept)
+    proved require kept_limits
+
+    // Otherwise someone could take over a user's account, and then change their address.
+    owners_kept = accounts.all_changes(before.accounts, (_, was, now) => {
+      was?.member == now?.member or (by_admin and (was is none or now is none))
+    })
+
+    kept_owners =
+      tx.keeps_rule("only an admin adds or removes an account, and it keeps its owner", owners_kept)
+    proved require kept_owners
+
+    servers_kept =
+      servers.all_changes(before.servers, (_, was, now) => (was is none) == (now is none))
+    tx.guard_rule("only an admin adds or removes a file server", by_admin or servers_kept)
 
     deadlines_hold = quotas.all_changes(before.quotas, (_, was, now) => {
       if now is some(quota) { is_fair_deadline(was?.grace_deadline, quota, tx.now) } else { true }

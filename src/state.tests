@@ -131,6 +131,24 @@ test "only a user changes their address" {
   })
 }
 
+test "only an admin adds or removes an account, and it keeps its owner" {
+  with_keys(keys => {
+    caller = each("admin", "ann's id", "bo's id", "fs1", "")
+    expect (caller == "admin") == keys.allow(caller, state => state.add_account("bo", "bo's id"))
+    expect (caller == "admin") == keys.allow(caller, state => state.accounts.remove("ann"))
+    expect not keys.allow(caller, state => state.accounts.put("ann", Account { member: "bo's id" }))
+  })
+}
+
+test "only an admin adds or removes a file server" {
+  with_keys(keys => {
+    caller = each("admin", "ann's id", "fs1", "")
+    expect (caller == "admin")
+      == keys.allow(caller, state => state.servers.put("fs3", FileServer {}))
+    expect (caller == "admin") == keys.allow(caller, state => state.servers.remove("fs2"))
+  })
+}
+
 test "there are at most 10,000 users and 100 file servers" {
   with_keys(keys => {
     extra = each(0, 1)
