@@ -1,0 +1,229 @@
+// Compares the whole server with a plain model, over generated steps.
+import json
+import server/scenarios { Reply, TestClient, checkpoint, kill, move_clock, start, wait }
+import ./lab { with_server }
+
+// One name begins with the other, which a lookup by prefix would confuse.
+type User = ann | anna
+type Server = fs1 | fs2
+
+// With these, sums land on each limit and on both sides of it.
+type Few = Int where 0 <= it <= 4
+
+data Levels { rearm: Int, soft: Int, hard: Int }
+
+const levels: List<Levels> = [(2, 4, 7), (1, 2, 2), (3, 4, 5), (0, 3, 8), (5, 6, 9)].map(
+  ((rearm, soft, hard)) => Levels { rearm, soft, hard }
+)
+
+// A figure that's `age` steps old may be later than the server's last, or tie with it.
+type Age = Int where 0 <= it <= 3
+
+// Reports have the most cases, so that they're the commonest step.
+type Step =
+  | report_one(Server, User, Few)
+  | report_both(Server, Few, Few)
+  | report_old(Server, User, Few, Age)
+  | set_limits(User, Few)
+  | pass_time
+  | upset(Upset)
+
+type Upset = remove_user(User) | replace_server(Server) | toggle_address(User) | restart
+
+data Figure { bytes: Int, measured: Int }
+
+// The model is written from SPEC.md and NOTES.md, and shares nothing with the server.
+type Person {
+  levels: Levels,
+  figures: Map<Server, Figure> = Map(),
+  address: Text? = none,
+  crossed_at: Int? = none,  // in minutes, if they haven't been below the rearm level since
+}
+
+fn Person.used(self) -> Int { @figures.values().sum(figure => figure.bytes) }
+
+fn Person.standing(self, minute: Int) -> Text {
+  if @used() >= @levels.hard { return "at_hard_limit" }
+  if @used() <= @levels.soft { return "within_quota" }
+  if @crossed_at is some(crossed) and minute < crossed + 60 { "in_grace" } else { "grace_expired" }
+}
+
+type Model {
+  people: Map<User, Person> = Map(),
+  minute: Int = 0,
+  warnings: List<(User, Text)> = [],  // whom each was about, and where it went
+}
+
+// Returns false if the user has a quota and the figure is outdated.
+fn Model.report(edit self, server: Server, user: User, figure: Figure) -> Bool {
+  edit person = @people.get(user) else return true
+  if person.figures.get(server) is some(known) and figure.measured < known.measured { return false }
+  person.figures[server] = figure
+  true
+}
+
+fn Model.settle(edit self) {
+  for user in User.all {
+    edit person = @people.get(user) else continue
+    if person.used() < person.levels.rearm { person.crossed_at = none }
+    if person.used() > person.levels.soft and person.crossed_at is none {
+      person.crossed_at = @minute
+      if person.address is some(address) { @warnings.push((user, address)) }
+    }
+  }
+}
+
+// The running server's callers, beside the model of it.
+type Trial {
+  admin: TestClient,
+  began: Moment,
+  servers: Map<Server, TestClient> = Map(),
+  logins: Map<User, TestClient> = Map(),
+  model: Model = Model {},
+  step_count: Int = 0,
+}
+
+fn Trial.take_step(edit self, step: Step) {
+  @step_count += 1
+  match step {
+    :report_one(server, user, bytes) => @report(server, [(user, bytes)])
+    :report_both(server, first, second) => @report(server, [(:ann, first), (:anna, second)])
+    :report_old(server, user, bytes, age) => @report(server, [(user, bytes)], age)
+    :set_limits(user, choice) => @set_limits(user, levels[choice])
+    :pass_time => {
+      move_clock(40m)
+      @model.minute += 40
+    }
+    :upset(:remove_user(user)) => @remove_user(user)
+    :upset(:replace_server(server)) => @replace_server(server)
+    :upset(:toggle_address(user)) => @toggle_address(user)
+    :upset(:restart) => {
+      kill()
+      start([])
+    }
+  }
+
+  @model.settle()
+}
+
+fn Trial.report(edit self, server: Server, figures: [(User, Int)], age: Int = 0) {
+  measured = @step_count - age
+  var used_bytes = json.object(), outdated = List<Text>()
+  for (user, bytes) in figures {
+    used_bytes = used_bytes.put(user.name, bytes)
+    if not @model.report(server, user, Figure { bytes, measured }) { outdated.push(user.name) }
+  }
+
+  @model.settle()
+  body =
+    json.object().put("measured_at", "{@began + 1ms * measured}").object("used_bytes", used_bytes)
+  receipt = @servers[server].post("/reports", body.finish())
+  users = figures.map(((user, _)) => user)
+  unknown = users.filter(user => not @model.people.has(user))
+  expect receipt.json_at("unknown") == json.encode(unknown.map(user => copy user.name))
+  expect receipt.json_at("outdated") == json.encode(outdated)
+  @check_decisions(receipt, users)
+}
+
+fn Trial.set_limits(edit self, user: User, new: Levels) {
+  reply = lab.set_limits(@admin, user.name, new.rearm, new.soft, new.hard)
+  expect reply.status() == if @model.people.has(user) { 200 } else { 201 }
+  @model.people.get_or_insert(user, Person { levels: new }).levels = new
+}
+
+fn Trial.remove_user(edit self, user: User) {
+  was_there = @model.people.swap_remove(user) is not none
+  expect @admin.delete("/users/{user.name}").status() == if was_there { 204 } else { 404 }
+  if @logins.swap_remove(user) is some(login) { expect login.get("/me").status() == 401 }
+}
+
+// Retires a file server, and adds another with its name.
+fn Trial.replace_server(edit self, server: Server) {
+  expect @admin.delete("/servers/{server.name}").status() == 204
+  for user in User.all {
+    if edit @model.people.get(user) is some(person) { _ = person.figures.swap_remove(server) }
+  }
+
+  successor = lab.add_server(@admin, server.name)
+  expect lab.report(@servers[server], "ann", 4).status() == 401
+  @servers[server] = successor
+}
+
+// Removes the user's address if they have one, and otherwise confirms a new one.
+fn Trial.toggle_address(edit self, user: User) {
+  edit person = @model.people.get(user) else return
+  if not @logins.has(user) {
+    expect lab.join(user.name, lab.invite(@admin, user.name).text_at("code")).status() == 204
+    @logins[user] = lab.log_in(user.name)
+  }
+
+  if person.address.take() is not none {
+    expect @logins[user].delete("/me/address").status() == 204
+  } else {
+    address = "{user.name}{@step_count}@example.com"
+    lab.give_address(@logins[user], address)
+    person.address = address
+  }
+}
+
+// Checks a reply that should decide for those of `users` who have quotas.
+fn Trial.check_decisions(self, reply: Reply, users: [User]) {
+  known = users.filter(user => @model.people.has(user))
+  expect reply.int_at("decisions.size") == known.size
+  for at, user in known { @check_standing(reply, "decisions.{at}.", user) }
+}
+
+fn Trial.check_standing(self, reply: Reply, path: Str, user: User) {
+  standing = @model.people[user].standing(@model.minute)
+  may_write = standing == "within_quota" or standing == "in_grace"
+  expect reply.text_at("{path}user") == user.name and reply.text_at("{path}standing") == standing
+  expect reply.json_at("{path}may_write") == "{may_write}"
+}
+
+fn Trial.check_user(self, user: User) {
+  view = @admin.get("/users/{user.name}")
+  decision = @servers[Server.fs2].get("/decisions/{user.name}")
+  person = @model.people.get(user) else {
+    expect view.status() == 404 and decision.status() == 404
+    return
+  }
+
+  for reply in [view, decision] { @check_standing(reply, "", user) }
+  expect view.int_at("used_bytes") == person.used()
+  expect view.int_at("servers.size") == person.figures.size
+  expect (view.json_at("grace_deadline") == "null") == (person.crossed_at is none)
+  expect view.json_at("address") == (person.address.map(address => json.quote(address)) else "null")
+  if @logins.get(user) is some(login) { expect login.get("/me").body == view.body }
+}
+
+test "decisions, views and mail agree with a plain model" (steps: [Step; 40]) with scenarios {
+  set_time_limit(5m)
+  with_server(() => {
+    var trial = Trial { admin: lab.log_in("root"), began: lab.now() }
+    for server in Server.all {
+      trial.servers[server] = lab.add_server(trial.admin, server.name)
+    }
+
+    for user in User.all {
+      trial.set_limits(user, levels[0])
+      trial.toggle_address(user)
+    }
+
+    since = checkpoint()
+    for step in steps {
+      trial.take_step(step)
+      wait(1s)
+      trial.check_decisions(trial.servers[Server.fs1].get("/decisions"), User.all)
+      for user in User.all { trial.check_user(user) }
+
+      expected = trial.model.warnings
+      expect since.outgoing_calls("MAIL").count(mail => mail.contains("soft limit"))
+        == expected.size
+      for (user, address) in expected {
+        mails = since.outgoing_calls("MAIL {address}")
+        expect mails.count(mail => mail.contains("The account {user.name} is"))
+          == expected.count(((_, to)) => to == address)
+      }
+    }
+  })
+}
