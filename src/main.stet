@@ -11,6 +11,7 @@ import server/saved_state
 import ./accounts
 import ./addresses
 import ./mailer { Mailer }
+import ./privacy
 import ./quota
 import ./reports
 import ./servers

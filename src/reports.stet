@@ -21,7 +21,7 @@ pub fn add_routes(edit router: http.Router<Text>) {
   })
 }
 
-data Decision is Json { user: Text, may_write: Bool, standing: Standing }
+pub data Decision is Json { user: Text, may_write: Bool, standing: Standing }
 
 // Whether this is the right decision for the user whom it names.
 spec fn Decision.is_right(self, state: State, now: Moment) -> Bool {
@@ -87,7 +87,7 @@ fn list_decisions(_: SignedIn<Text>, request: Request) -> Decisions {
   database.read(request, state => Decisions { decisions: all_decisions(state, now) })
 }
 
-fn all_decisions(state: State, now: Moment) -> List<Decision> {
+pub fn all_decisions(state: State, now: Moment) -> List<Decision> {
   claim every made in result { made.is_right(state, now) }
   claim result.map(made => made.user) == state.quotas.entries().map(((user, _)) => user)
 

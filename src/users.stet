@@ -4,9 +4,10 @@ import json { Json }
 import server/http { Request, Response, Staff }
 import server/members
 import server/saved_state
+import server/store
 import server/verbs { Verbs }
 import ./quota { Limits, Standing }
-import ./state { database, Name, State }
+import ./state { database, Figure, Name, State }
 
 pub fn add_routes(edit router: http.Router<Text>) {
   router.read("GET /users", list)
@@ -62,10 +63,14 @@ pub fn view(state: State, user: Str, now: Moment) -> UserView {
     standing: quota.standing(now),
     grace_deadline: quota.grace_deadline,
     address: state.accounts.get(user)?.address,
-    servers: state.figures.all().under(user).to_list().map((((_, server), figure)) => {
-      FigureView { server, used_bytes: figure.bytes, measured_at: figure.measured_at }
-    }),
+    servers: figure_views(state.figures, user),
   }
+}
+
+fn figure_views(figures: store.Table<(Text, Text), Figure>, user: Str) -> List<FigureView> {
+  figures.all().under(user).to_list().map((((_, server), figure)) => {
+    FigureView { server, used_bytes: figure.bytes, measured_at: figure.measured_at }
+  })
 }
 
 type PageSize = Int where 1 <= it <= 200
