@@ -105,3 +105,36 @@ test "only a live key may report or ask" with scenarios {
     }
   })
 }
+
+test "a report that races its server's or its user's removal leaves nothing behind" with scenarios {
+  with_ann((admin, fs1, fs2) => {
+    _ = report(fs2, "ann", 10)
+    is_server = each(true, false)
+    (reported, removed) = simulate(
+      only: [],
+      () => tasks.all(
+        () => report(fs1, "ann", 150),
+        () => admin.delete(if is_server { "/servers/fs1" } else { "/users/ann" }),
+      ),
+    )
+
+    expect removed.status() == 204
+    expect reported.status() == 200 or (is_server and reported.status() == 401)
+    ann = lab.set_limits(admin, "ann", 80, 100, 200)
+    expect ann.int_at("used_bytes") == (if is_server { 10 } else { 0 })
+    expect ann.json_at("grace_deadline") == "null"
+    expect admin.get("/servers").int_at("servers.size") == (if is_server { 1 } else { 2 })
+  })
+}
+
+test "a late report that races a newer one never wins" with scenarios {
+  with_ann((admin, fs1, _) => {
+    now = lab.now()
+    replies = simulate(
+      only: [],
+      () => tasks.map([0, 1, 2], age => report(fs1, "ann", 50 + age, now - 1s * age)),
+    )
+    expect replies.all(reply => reply.status() == 200) and replies[0].json_at("outdated") == "[]"
+    expect admin.get("/users/ann").int_at("used_bytes") == 50
+  })
+}

@@ -154,3 +154,34 @@ test "whatever fails, a crossing is mailed, and any copy has the same id" with s
     expect ids.first() is some(first) and ids.all(id => id == first)
   })
 }
+
+test "a warning gives each limit its own name" {
+  limits = Limits { rearm_bytes: 1 << 20, soft_bytes: 2 << 20, hard_bytes: 4 << 20 }
+  warning = Warning { user: "ann", used_bytes: 3 << 20, limits, deadline: Moment.epoch() }
+  for fact in [
+    "ann is using 3.0 MiB (3,145,728 bytes)",
+    "soft limit of 2.0 MiB (2,097,152 bytes)",
+    "if you reach your hard limit of 4.0 MiB (4,194,304 bytes)",
+    "ends at 1970-01-01T00:00:00.000Z",
+    "below 1.0 MiB (1,048,576 bytes)",
+  ] {
+    expect text(warning).contains(fact)
+  }
+}
+
+test "a warning goes to the mailbox that got the code, however it's spelled" with scenarios {
+  with_ann(Cast { fs1, ann, .. } => {
+    email =
+      each("A..B@Example.com", "ann+x@example.com", "ÜNÏ@BÜCHER.example", "ann@BÜCHER.example")
+    since = checkpoint()
+    expect ann.post("/me/address/code", json.object().put("email", email).finish()).status() == 202
+    wait(20s)
+    code = last_as_reply(since.outgoing_calls("MAIL")).body.lines()[2]
+    expect lab.confirm(ann, "ann@example.com", code).status() == 403
+    expect lab.confirm(ann, email, code).status() == 200
+
+    report_each(fs1, [101])
+    expect since.places_reached(code) is [:mail(_)]
+    expect since.places_reached("(101 bytes)") == since.places_reached(code)
+  })
+}
