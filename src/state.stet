@@ -234,6 +234,9 @@ fn State.update_quota(edit self, edit tx: Tx, user: Str, limits: Limits, used_by
     warned == user and quota.used_bytes == used_bytes
   }
 
+  // A warning is about the quota that's saved, or its sender would drop it as out of date.
+  claim every warnings.queue(_, _, quota) returned _ { @quotas.row(user) == some(quota) }
+
   earlier = @quota_of(user)
   quota = earlier.updated(limits, used_bytes, tx.now)
   if quota.has_crossed_since(earlier) and @accounts.get(user)?.address is not none {
