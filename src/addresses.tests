@@ -1,4 +1,4 @@
-import server/scenarios { checkpoint, move_clock }
+import server/scenarios { anonymous, checkpoint, move_clock }
 import ./lab { add_user, log_in, mailed_code, with_server }
 
 test "an address counts once its own code comes back, which works once" with scenarios {
@@ -29,6 +29,19 @@ test "the old address stays until a new one is confirmed in time, or it's remove
 
     expect ann.delete("/me/address").status() == 204
     expect ann.get("/me").json_at("address") == "null"
+  })
+}
+
+test "even with the right code, only a user can confirm an address" with scenarios {
+  with_server(() => {
+    admin = log_in("root")
+    ann = add_user(admin, "ann")
+    code = mailed_code(ann, "ann@example.com")
+    expect lab.confirm(lab.add_server(admin, "ann"), "ann@example.com", code).status() == 401
+    expect lab.confirm(anonymous(), "ann@example.com", code).status() == 401
+    expect lab.confirm(admin, "ann@example.com", code).status() == 404
+    expect ann.get("/me").json_at("address") == "null"
+    expect lab.confirm(ann, "ann@example.com", code).status() == 200
   })
 }
 
