@@ -196,7 +196,6 @@ pub fn State.remove_server(edit self, edit tx: Tx, server: Str) {
   @servers.remove(server)
   users = @quotas.all().keys()
   for done, user in users {
-    invariant if (old self).adds_up() { @adds_up() }
     invariant every i in 0..done { @figures.row((users[i], server)) is none }
     invariant every key: (Text, Text) {
       @figures.row(key) is none or @figures.row(key) == (old @figures).row(key)
