@@ -23,8 +23,10 @@
 4. I can't write at or above my hard limit, or above soft once my grace has expired. At any other
    time I can.
 5. My warnings go only to an address that I've confirmed.
-6. Only a file server's key can report my usage, and only an admin can change my limits.
+6. Only a file server's own key can report what I have on it, and only an admin can change my limits.
 7. A report that arrives late never replaces a newer one.
+8. My usage is the sum of my own figures, and of nobody else's.
+9. No other user learns my usage, limits or address, and no file server learns my address.
 
 ## Other rules
 
