@@ -1,4 +1,4 @@
-import server/scenarios { anonymous, checkpoint, move_clock }
+import server/scenarios { anonymous, checkpoint, move_clock, wait }
 import ./lab { add_user, log_in, mailed_code, with_server }
 
 test "an address counts once its own code comes back, which works once" with scenarios {
@@ -60,5 +60,19 @@ test "a code is mailed only to a real address, and only for a user" with scenari
     }
 
     expect admin.post("/me/address/code", `{"email":"root@example.com"}`).status() == 404
+  })
+}
+
+test "one user can't flood a mailbox with codes, or use up everyone else's" with scenarios {
+  with_server(() => {
+    admin = log_in("root")
+    (ann, bo) = (add_user(admin, "ann"), add_user(admin, "bo"))
+    since = checkpoint()
+    for tag in 0..700 { _ = lab.ask_for_code(bo, "victim+{tag}@example.com") }
+    expect lab.ask_for_code(ann, "ann@example.com").status() == 202
+
+    wait(1m)
+    expect since.outgoing_calls("MAIL ann@example.com").size == 1
+    expect since.outgoing_calls("MAIL").size == 11
   })
 }

@@ -61,10 +61,14 @@ pub fn add_user(admin: TestClient, user: Str) -> TestClient {
   log_in(user)
 }
 
+pub fn ask_for_code(user: TestClient, email: Str) -> Reply {
+  user.post("/me/address/code", json.object().put("email", email).finish())
+}
+
 // Asks for a code, and reads it from the mail.
 pub fn mailed_code(user: TestClient, email: Str) -> Text {
   since = checkpoint()
-  expect user.post("/me/address/code", json.object().put("email", email).finish()).status() == 202
+  expect ask_for_code(user, email).status() == 202
   inbox = "MAIL {email.lower_ascii()}"
   expect becomes_true(20s, () => not since.outgoing_calls(inbox).is_empty())
   last_as_reply(since.outgoing_calls(inbox)).body.lines()[2]
