@@ -76,3 +76,44 @@ test "one user can't flood a mailbox with codes, or use up everyone else's" with
     expect since.outgoing_calls("MAIL").size == 11
   })
 }
+
+type Asker = ann | bo | cy
+type Burst = Int where 1 <= it <= 12
+
+test "whatever others ask for, a user gets ten codes an hour" (bursts: [(Asker, Burst); 6])
+    with scenarios {
+  with_server(() => {
+    admin = log_in("root")
+    for asker in Asker.all { _ = add_user(admin, asker.name) }
+    var asked = Map<Asker, Int>()
+    since = checkpoint()
+    for (asker, burst) in bursts {
+      session = log_in(asker.name)  // A new session doesn't bring a new allowance.
+      for _ in 0..burst {
+        asked.increment(asker)
+        reply = lab.ask_for_code(session, "{asker.name}+{asked[asker]}@example.com")
+        expect reply.status() == if asked[asker] <= 10 { 202 } else { 429 }
+      }
+    }
+
+    wait(1m)
+    expect since.outgoing_calls("MAIL").size == asked.values().sum(count => min(count, 10))
+    move_clock(1h)
+    for asker in Asker.all {
+      lab.give_address(log_in(asker.name), "{asker.name}@example.com")
+    }
+  })
+}
+
+test "users who share an IP address don't share an allowance of codes" with scenarios {
+  set_time_limit(2m)
+  with_server(() => {
+    admin = log_in("root")
+    for number in 0..70 {
+      user = add_user(admin, "user{number}")
+      for tag in 0..10 {
+        expect lab.ask_for_code(user, "user{number}+{tag}@example.com").status() == 202
+      }
+    }
+  })
+}

@@ -5,6 +5,7 @@ import settings
 import system
 import server/auth
 import server/config
+import server/email_codes
 import server/http
 import server/members
 import server/saved_state
@@ -23,6 +24,7 @@ import ./warnings
 claim never uses quota.Quota.updated except [state.State.update_quota]
 claim never uses warnings.queue except [state.State.update_quota]
 claim never uses state.State.set_address except [addresses.confirm_address, addresses.remove]
+claim never uses email_codes.request except [addresses.request_code]
 claim never uses network except [http.serve, Mailer.send]
 claim never uses Mailer.send except [warnings.send, addresses.send_code]
 
