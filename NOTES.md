@@ -49,7 +49,9 @@
 - If the service or its connection dies just as the relay takes a warning, it may be sent again. The
   copy has the same Message-ID, which lets a mailbox hide it.
 - A user's address stays until they confirm another or remove it, even through a new invitation. It's
-  kept in lower case. One address is mailed at most five codes an hour.
+  kept in lower case.
+- A user may ask for ten codes an hour, and then gets 429. One spelling of an address is mailed at most
+  five an hour. A restart resets both counts.
 - Whoever holds an invitation's code can use it, including the admin who made it.
 - A name is 1 to 64 letters, digits or `. _ - @`. Case matters for quotas but not for logging in, so of
   `ann` and `Ann` only one can be invited, and a user who has an admin's name can't be.

@@ -4,10 +4,11 @@ import json { Json }
 import smtp
 import server/email_codes
 import server/http { Request, Response, SignedIn }
+import server/rate
 import server/saved_state { Tx }
 import server/verbs { Verbs }
 import ./mailer { Mailer }
-import ./state { database, State }
+import ./state { database, max_users, State }
 import ./users
 
 pub fn add_routes(edit router: http.Router<Text>, mailer: Mailer) {
@@ -42,9 +43,16 @@ type Email = Text where smtp.Address.parse_international(it) is not none, "must 
 
 data WantedAddress is Json { email: Email }
 
+// The library's limit on each address isn't enough, since one mailbox has many spellings.
+const codes_per_user = rate.Rate { name: "codes per user", n: 10, per: 1h }
+
+// A whole lab may be behind one IP address, so the library's limit on that has room for everyone.
+const hourly_codes_per_ip = max_users * codes_per_user.n
+
 fn request_code(caller: SignedIn<Text>, request: Request, wanted: WantedAddress) -> Response {
-  _ = error.found(database.state().user_of(caller.id))
-  email_codes.request(request, wanted.email, database)
+  user = error.found(database.state().user_of(caller.id))
+  rate.enforce(codes_per_user, user)
+  email_codes.request(request, wanted.email, database, max_hourly_per_ip: hourly_codes_per_ip)
   http.empty(202)
 }
 

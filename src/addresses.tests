@@ -98,7 +98,7 @@ test "whatever others ask for, a user gets ten codes an hour" (bursts: [(Asker, 
 
     wait(1m)
     expect since.outgoing_calls("MAIL").size == asked.values().sum(count => min(count, 10))
-    move_clock(1h)
+    wait(1h, jumps: 2)
     for asker in Asker.all {
       lab.give_address(log_in(asker.name), "{asker.name}@example.com")
     }

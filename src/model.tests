@@ -163,6 +163,8 @@ fn Trial.toggle_address(edit self, user: User) {
     address = "{user.name}{@step_count}@example.com"
     lab.give_address(@logins[user], address)
     person.address = address
+    wait(10m, jumps: 1)  // so that no run of steps uses up a user's codes for the hour
+    @model.minute += 10
   }
 }
 

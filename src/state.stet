@@ -8,7 +8,7 @@ import ./quota { ByteCount, Limits, Quota, Usage }
 import ./warnings
 
 pub const admin_role = 1
-const max_users = 10_000
+pub const max_users = 10_000
 const max_servers = 100
 
 const name_characters = ascii_set_where(c => c.is_letter() or c.is_digit() or "._-@".has(c))
