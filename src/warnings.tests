@@ -94,6 +94,18 @@ test "a warning outlasts a long outage and a power loss, unless it's out of date
   })
 }
 
+test "a warning that a full mailbox refused is sent once there's room" with scenarios {
+  with_ann(Cast { fs1, .. } => {
+    set_peer("smtp", :status(552))
+    report_each(fs1, [101])
+
+    since = checkpoint()
+    set_peer("smtp", :ok)
+    wait(2h, jumps: 20)
+    expect since.outgoing_calls("MAIL ann@example.com").size == 1
+  })
+}
+
 test "a waiting warning isn't sent once its address or its user has gone" with scenarios {
   with_ann(Cast { admin, fs1, ann } => {
     set_peer("smtp", :down)
