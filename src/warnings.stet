@@ -64,6 +64,10 @@ fn send(mailer: Mailer, job: jobs.Job<Warning>) {
       or (last saved_state.Database<State>.state returned state and not is_wanted(state, job.value))
   }
 
+  // Nor does a try that fails give the job up, whatever the relay said.
+  claim never uses jobs.give_up except [jobs.require_sent]
+  claim before jobs.require_sent(verdict) { verdict is not :give_up(_, _) }
+
   address = recipient(database.state(), job.value) else return
   to = smtp.Address.parse_international(address) else panic("a confirmed address is valid")
   mailer.send(to, "You're over your disk quota", text(job.value), key: job.idempotency_key)

@@ -106,6 +106,20 @@ test "a warning that a full mailbox refused is sent once there's room" with scen
   })
 }
 
+test "however the relay refuses a warning, it's sent once the relay will take it" with scenarios {
+  set_time_limit(2m)
+  with_ann(Cast { fs1, .. } => {
+    for code in 400..=599 {
+      since = checkpoint()
+      set_peer("smtp", :status(code))
+      report_each(fs1, [0, 101])
+      set_peer("smtp", :ok)
+      wait(2h, jumps: 2)
+      expect since.outgoing_calls("MAIL").size == 1
+    }
+  })
+}
+
 test "a waiting warning isn't sent once its address or its user has gone" with scenarios {
   with_ann(Cast { admin, fs1, ann } => {
     set_peer("smtp", :down)
