@@ -43,9 +43,9 @@
   than five minutes ahead of the service's clock. Of two figures with the same time, the later to
   arrive counts. Grace is counted from when the report arrives.
 - A file server that goes silent keeps its figures until an admin removes it.
-- A warning that the relay can't take is tried again until the relay rejects it for good, or the user
+- A warning that the relay can't or won't take is tried again, about every ten minutes, until the user
   falls below their rearm level, removes their address or is removed. It goes to the address that
-  they have when it's sent.
+  they have when it's sent. A confirmation code that the relay rejects is dropped.
 - If the service or its connection dies just as the relay takes a warning, it may be sent again. The
   copy has the same Message-ID, which lets a mailbox hide it.
 - A user's address stays until they confirm another or remove it, even through a new invitation. It's

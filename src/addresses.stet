@@ -4,6 +4,7 @@ import json { Json }
 import smtp
 import server/email_codes
 import server/http { Request, Response, SignedIn }
+import server/jobs
 import server/rate
 import server/saved_state { Tx }
 import server/verbs { Verbs }
@@ -26,7 +27,8 @@ pub fn add_routes(edit router: http.Router<Text>, mailer: Mailer) {
 fn send_code(mailer: Mailer, address: smtp.Address, code: Str) {
   claim before Mailer.send(_, to, _, body, _) { to == address and body == code_text(code) }
 
-  mailer.send(address, "Confirm your address for disk quota warnings", code_text(code))
+  subject = "Confirm your address for disk quota warnings"
+  jobs.require_sent(mailer.send(address, subject, code_text(code)))
 }
 
 fn code_text(code: Str) -> Text {

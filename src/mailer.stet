@@ -1,7 +1,7 @@
 // The relay and the sender's address, for all of this service's mail.
+import error { Verdict }
 import settings
 import smtp
-import server/jobs
 import server/mail
 
 pub type Mailer { relay: mail.Relay, sender: smtp.Address }
@@ -23,10 +23,16 @@ pub fn from_settings() -> Mailer {
 
 // Makes one try, for a job. Pass a `key` only if every try sends the same text, and mailboxes can
 // then hide a second copy.
-pub fn Mailer.send(self, to: smtp.Address, subject: Str, text: Str, key: Str = "") {
+pub fn Mailer.send(
+  self,
+  to: smtp.Address,
+  subject: Str,
+  text: Str,
+  key: Str = "",
+) -> Verdict<Text> {
   claim never uses network except [mail.try_send_smtp]
   claim mail.try_send_smtp.calls.size <= 1
-  claim if succeeds { mail.try_send_smtp returned :done(_) }
+  claim if result is :done(_) { mail.try_send_smtp returned :done(_) }
   claim before mail.try_send_smtp(_, sent_key, sent, _, _) {
     sent.to.map(mailbox => mailbox.address) == [to]
       and sent.cc.is_empty()
@@ -42,5 +48,5 @@ pub fn Mailer.send(self, to: smtp.Address, subject: Str, text: Str, key: Str = "
     text,
   }
 
-  jobs.require_sent(mail.try_send_smtp(@relay, key, message))
+  mail.try_send_smtp(@relay, key, message)
 }

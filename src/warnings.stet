@@ -1,5 +1,6 @@
 // The warning mails. Each is saved as a job in the change that earned it, so a crash or a relay
 // that's down can't lose it.
+import error
 import json { Json }
 import printf
 import smtp
@@ -60,7 +61,7 @@ fn send(mailer: Mailer, job: jobs.Job<Warning>) {
 
   // The job ends only once the relay has the mail, or it's no longer wanted.
   claim if succeeds {
-    Mailer.send returned _
+    Mailer.send returned :done(_)
       or (last saved_state.Database<State>.state returned state and not is_wanted(state, job.value))
   }
 
@@ -70,7 +71,12 @@ fn send(mailer: Mailer, job: jobs.Job<Warning>) {
 
   address = recipient(database.state(), job.value) else return
   to = smtp.Address.parse_international(address) else panic("a confirmed address is valid")
-  mailer.send(to, "You're over your disk quota", text(job.value), key: job.idempotency_key)
+  sent = mailer.send(to, "You're over your disk quota", text(job.value), key: job.idempotency_key)
+  jobs.require_sent(match sent {
+    // A relay words a full mailbox or a sending limit as it does a bad address, and those pass.
+    :give_up(refusal, _) => :retry(error.with_retry_after(refusal, 10m))
+    else => sent
+  })
 }
 
 // A warning is wanted until its user falls below their rearm level, takes their address away or is

@@ -120,6 +120,22 @@ test "however the relay refuses a warning, it's sent once the relay will take it
   })
 }
 
+test "a refused warning is tried every ten minutes, and holds up no other" with scenarios {
+  with_ann(Cast { admin, fs1, .. } => {
+    give_address(lab.add_user(admin, "bo"), "bo@example.com")
+    since = checkpoint()
+    set_peer("smtp", :status(550))
+    report_each(fs1, [101])
+    wait(25m, jumps: 25)
+    expect since.outgoing_calls("RCPT ann@example.com").size == 3
+
+    set_peer("smtp", :ok)
+    _ = report(fs1, "bo", 101)
+    wait(5s)
+    expect since.outgoing_calls("MAIL bo@example.com").size == 1
+  })
+}
+
 test "a waiting warning isn't sent once its address or its user has gone" with scenarios {
   with_ann(Cast { admin, fs1, ann } => {
     set_peer("smtp", :down)
