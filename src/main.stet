@@ -7,6 +7,7 @@ import server/auth
 import server/config
 import server/email_codes
 import server/http
+import server/jobs
 import server/members
 import server/saved_state
 import ./accounts
@@ -23,6 +24,9 @@ import ./warnings
 // These make the claims on the listed functions hold for every route, including later ones.
 claim never uses quota.Quota.updated except [state.State.update_quota]
 claim never uses warnings.queue except [state.State.update_quota]
+claim never uses jobs.Queue.add except [warnings.queue, addresses.request_code]
+claim never uses jobs.Queue.remove_for except [addresses.confirm_address]
+claim never uses jobs.Queue.cancel
 claim never uses state.State.set_address except [addresses.confirm_address, addresses.remove]
 claim never uses email_codes.request except [addresses.request_code]
 claim never uses network except [http.serve, Mailer.send]

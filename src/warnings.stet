@@ -33,6 +33,9 @@ fn Warning.new(user: Str, quota: Quota) -> Warning {
 pub fn queue(edit tx: Tx, user: Str, quota: Quota) {
   claim jobs.Queue.add.calls.size == 1
 
+  // A claim can't read the value that's added, so this one asks how it was made.
+  claim before jobs.Queue.add(_, _, _, _) { Warning.new(user, quota) returned _ }
+
   Warnings {}.add(edit tx, user, Warning(user, quota))
 }
 
