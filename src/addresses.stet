@@ -63,6 +63,8 @@ data Confirmation is Json { email: Email, code: Text }
 // The reply shows the user's standing, since a warning that they've missed isn't sent now.
 fn confirm(caller: SignedIn<Text>, request: Request, sent: Confirmation) -> Response {
   database.write(request, caller, (state, tx) => {
+    claim every users.view(_, _, at) returned _ { at == tx.now }
+
     user = error.found(state.user_of(tx.user_id))
     confirm_address(edit state, edit tx, user, sent)
     http.json_of(200, users.view(state, user, tx.now))

@@ -48,6 +48,14 @@ data Receipt is Json {
 
 fn take_report(caller: SignedIn<Text>, request: Request, sent: Report) -> Response {
   database.write(request, caller, (state, tx) => {
+    // The report is saved as it was sent, and the decisions are for the time when it arrived.
+    claim if succeeds {
+      last api_keys.team_of(_, caller) returned some(team)
+        and State.record_report(_, _, team, sent.measured_at, sent.used_bytes) returned _
+    }
+
+    claim every receipt_for(_, _, _, at) returned _ { at == tx.now }
+
     server = api_keys.team_of(tx.members, caller) else fail error.forbidden()
     if sent.measured_at > tx.now + max_clock_lead {
       fail error.bad_request("measured_at is in the future.", code: "clock_ahead")
@@ -83,6 +91,8 @@ fn receipt_for(state: State, sent: Report, outdated: List<Text>, now: Moment) ->
 data Decisions is Json { decisions: List<Decision> }
 
 fn list_decisions(_: SignedIn<Text>, request: Request) -> Decisions {
+  claim before all_decisions(_, at) { last Clock.now returned at }
+
   now = Clock.now()
   database.read(request, state => Decisions { decisions: all_decisions(state, now) })
 }

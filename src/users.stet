@@ -80,6 +80,8 @@ data UserPage { users: List<UserView>, next: Text? }
 UserPage is Json { writes_null = true }
 
 fn list(_: Staff<Text>, request: Request, wanted: Wanted) -> UserPage {
+  claim before view(_, _, at) { last Clock.now returned at }
+
   now = Clock.now()
   database.read(request, state => {
     claim if succeeds {
@@ -106,6 +108,9 @@ fn show(_: Staff<Text>, user: Name) -> UserView {
 
 fn set_limits(admin: Staff<Text>, request: Request, user: Name, limits: Limits) -> Response {
   database.write(request, admin, (state, tx) => {
+    claim if succeeds { state.quotas.row(user)?.limits == some(limits) }
+    claim every view(_, shown, at) returned _ { shown == user and at == tx.now }
+
     status: u16 = if state.quotas.has(user) { 200 } else { 201 }
     state.set_limits(edit tx, user, limits)
     http.json_of(status, view(state, user, tx.now))
