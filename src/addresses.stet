@@ -63,6 +63,14 @@ data Confirmation is Json { email: Email, code: Text }
 // The reply shows the user's standing, since a warning that they've missed isn't sent now.
 fn confirm(caller: SignedIn<Text>, request: Request, sent: Confirmation) -> Response {
   database.write(request, caller, (state, tx) => {
+    // However it's written, an address that this change saves has had its code accepted.
+    claim every name: Text {
+      if succeeds and state.accounts.row(name)?.address is some(saved) {
+        (old state).accounts.row(name)?.address == some(saved)
+          or email_codes.use_up(_, saved, sent.code, _) returned _
+      }
+    }
+
     claim every users.view(_, _, at) returned _ { at == tx.now }
 
     user = error.found(state.user_of(tx.user_id))

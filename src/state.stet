@@ -164,6 +164,8 @@ fn State.record_figure(edit self, edit tx: Tx, user: Str, server: Str, figure: F
 }
 
 pub fn State.remove_user(edit self, user: Str) {
+  claim @quotas.row(user) is none and @quotas.differs_only_at(old @quotas, user)
+  claim @accounts.row(user) is none and @accounts.differs_only_at(old @accounts, user)
   claim if (old self).adds_up() { @adds_up() }
 
   State { quotas: _, figures: _, accounts: _, servers: _ } = self  // A new table has to be listed.
