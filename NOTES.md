@@ -3,7 +3,8 @@
 ## Open questions about the spec
 
 1. **Is a quota for each file server, or for all of them together?** Here a user has one quota, and
-   their usage is the sum of every server's latest figure.
+   their usage is the sum of every server's latest figure. So moving files between servers can look
+   like cleaning up, if the old server reports first, and earns a new warning and a new grace period.
 2. **Should someone who was blocked get a new grace period once they're back under soft?** The
    spec's introduction lifts the block at soft, and its rules keep the deadline until usage is below
    the rearm level. Both are followed. So a user who cleans up only a little may write again, but is
@@ -13,6 +14,8 @@
 4. **Is a rearm level of 0 meant to be allowed?** It's accepted, since it's below soft. But usage
    can't fall below 0, so that user gets one grace period and one warning until their limits change.
 5. **How long is the grace period?** Seven days, unless the admin sets another for that user.
+6. **Should there be a way to remove an admin?** There's none. An admin who leaves the lab keeps their
+   access, unless they hand over their password so that it can be changed.
 
 ## Rules that must always hold
 
