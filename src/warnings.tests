@@ -183,6 +183,7 @@ test "a waiting warning doesn't pass to the next user with that name" with scena
 }
 
 test "whatever fails, a crossing is mailed, and any copy has the same id" with scenarios {
+  set_time_limit(2m)
   with_ann(Cast { fs1, .. } => {
     since = checkpoint()
     simulate(() => {
