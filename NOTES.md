@@ -2,20 +2,7 @@
 
 ## Open questions about the spec
 
-1. **Is a quota for each file server, or for all of them together?** Here a user has one quota, and
-   their usage is the sum of every server's latest figure. So moving files between servers can look
-   like cleaning up, if the old server reports first, and earns a new warning and a new grace period.
-2. **Should someone who was blocked get a new grace period once they're back under soft?** The
-   spec's introduction lifts the block at soft, and its rules keep the deadline until usage is below
-   the rearm level. Both are followed. So a user who cleans up only a little may write again, but is
-   blocked at once, with no new mail, when they next pass soft. The warning says so.
-3. **Should someone who confirms an address during their grace period be warned then?** They aren't,
-   since a warning is mailed only on a crossing. The reply to their confirmation shows the deadline.
-4. **Is a rearm level of 0 meant to be allowed?** It's accepted, since it's below soft. But usage
-   can't fall below 0, so that user gets one grace period and one warning until their limits change.
-5. **How long is the grace period?** Seven days, unless the admin sets another for that user.
-6. **Should there be a way to remove an admin?** There's none. An admin who leaves the lab keeps their
-   access, unless they hand over their password so that it can be changed.
+There are none.
 
 ## Rules that must always hold
 
@@ -30,9 +17,23 @@
 7. A report that arrives late never replaces a newer one.
 8. My usage is the sum of my own figures, and of nobody else's.
 9. No other user learns my usage, limits or address, and no file server learns my address.
+10. Once an admin has been removed, no password or session of theirs works again.
+11. There is always at least one admin, even if two try to remove each other at the same moment.
+12. Removing an admin changes no user's account, limits, usage, deadline or address, and stops no file
+    server's key.
 
 ## Other rules
 
+- A user has one quota, and their usage is the sum of every file server's latest figure. So moving
+  files between servers can look like cleaning up, if the old server reports first, and earns a new
+  warning and a new grace period.
+- A deadline that has passed stays until usage is below the rearm level. So a user who cleans up only
+  a little may write again, but is blocked at once, with no new mail, when they next pass soft. The
+  warning says so.
+- Confirming an address during a grace period sends no late warning. The reply shows the deadline.
+- A rearm level of 0 is accepted. Usage can't fall below 0, so that user gets one grace period and one
+  warning until their limits change.
+- Grace is seven days, unless an admin sets another period for that user.
 - A new user starts at 0 bytes with no deadline, so their first figure above soft is a crossing.
 - New limits apply at once, as a report would. Lowering soft below a user's usage starts their grace
   and warns them, and raising the rearm level above it clears their deadline. Changing the grace
@@ -56,7 +57,15 @@
 - A user may ask for ten codes an hour, and then gets 429. One spelling of an address is mailed at most
   five an hour. A restart resets both counts.
 - Whoever holds an invitation's code can use it, including the admin who made it.
-- A name is 1 to 64 letters, digits or `. _ - @`. Case matters for quotas but not for logging in, so of
-  `ann` and `Ann` only one can be invited, and a user who has an admin's name can't be.
+- A user's or a file server's name is 1 to 64 letters, digits or `. _ - @`. Case matters for quotas but
+  not for logging in, so of `ann` and `Ann` only one can be invited. A user who has an admin's name
+  can't be until that admin is removed, and then joins as an ordinary user.
+- Admins are added only through the settings, and each name only once, so a restart doesn't bring a
+  removed admin back. They're listed in order of name, ignoring case.
+- Any admin may remove any other, whose name is matched as it is for logging in. The caller's password
+  is checked first, and a wrong one gets 403. Then a name that isn't an admin's gets 404, even if it's
+  a user's, and the caller's own gets 409. A refused request removes nobody.
+- What a removed admin did stays: limits, file servers, keys and open invitations.
+- When SMTP_LOGIN is set, the service logs in to the relay with it, over TLS.
 - There can be 10,000 users and 100 file servers. A limit or a figure is under 2^53 bytes, and a grace
   period is from 0 seconds to ten years.
