@@ -21,6 +21,12 @@ pub fn log_in(name: Str) -> TestClient {
   as_user(name).with_login(anonymous().post("/login", login))
 }
 
+// Restarts the server with that admin in its settings, and logs them in.
+pub fn add_admin(name: Str) -> TestClient {
+  scenarios.start(["ADMIN_NAME={name}", "ADMIN_PASSWORD={name} password"])
+  log_in(name)
+}
+
 // The grace period is an hour.
 pub fn set_limits(admin: TestClient, user: Str, rearm: Int, soft: Int, hard: Int) -> Reply {
   levels = json.object().put("rearm_bytes", rearm).put("soft_bytes", soft).put("hard_bytes", hard)

@@ -12,6 +12,7 @@ import server/members
 import server/saved_state
 import ./accounts
 import ./addresses
+import ./admins
 import ./mailer { Mailer }
 import ./privacy
 import ./quota
@@ -37,6 +38,7 @@ fn add_routes(edit router: http.Router<Text>, mailer: Mailer) {
 
   accounts.add_routes(edit router)
   addresses.add_routes(edit router, mailer)
+  admins.add_routes(edit router)
   reports.add_routes(edit router)
   servers.add_routes(edit router)
   users.add_routes(edit router)
