@@ -1,11 +1,17 @@
-// The routes by which admins see each other. Only the settings add one.
+// The routes by which admins see and remove each other. Only the settings add one.
+import error
 import json { Json }
 import unicode
-import server/http { Request, Staff }
+import server/account
+import server/http { Request, Response, Staff }
+import server/members
 import server/verbs { Verbs }
 import ./state { admin_role, database }
 
-pub fn add_routes(edit router: http.Router<Text>) { router.read("GET /admins", list) }
+pub fn add_routes(edit router: http.Router<Text>) {
+  router.read("GET /admins", list)
+  router.with(members.slow, group => { group.write("POST /admins/:admin/removal", remove) })
+}
 
 data AdminView { name: Text }
 data AdminList is Json { admins: List<AdminView> }
@@ -16,5 +22,23 @@ fn list(_: Staff<Text>, request: Request) -> AdminList {
     admins = all_members.list().items.filter(member => member.role >= admin_role)
     in_order = admins.sorted_by(admin => unicode.name_key(admin.name))
     AdminList { admins: in_order.map(admin => AdminView { name: admin.name }) }
+  })
+}
+
+// The password is asked for so that a stolen session can't shut the other admins out.
+data Removal is Json { password: account.Password }
+
+// An admin's name needn't be a `Name`, since the settings take any that the library does.
+fn remove(caller: Staff<Text>, request: Request, admin: Str, removal: Removal) -> Response {
+  members.confirm_password(request, http.caller_of_staff(caller), removal.password, database)
+  database.write(request, caller, (_, tx) => {
+    leaver = error.found(tx.members.by_name(admin))
+    if leaver.role < admin_role { fail error.not_found() }
+    if leaver.id == tx.user_id { fail error.conflict(code: "own_account") }
+
+    // `as_staff` doesn't cover another admin. The library refuses this change if the caller has
+    // been removed meanwhile, so two admins can't remove each other.
+    members.remove_account(edit tx, leaver.id, members.allowed_by_app(), database)
+    http.empty(204)
   })
 }

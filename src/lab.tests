@@ -27,6 +27,11 @@ pub fn add_admin(name: Str) -> TestClient {
   log_in(name)
 }
 
+pub fn remove_admin(caller: TestClient, password: Str, name: Str) -> Reply {
+  body = json.object().put("password", password).finish()
+  caller.post("/admins/{name.percent_encode()}/removal", body)
+}
+
 // The grace period is an hour.
 pub fn set_limits(admin: TestClient, user: Str, rearm: Int, soft: Int, hard: Int) -> Reply {
   levels = json.object().put("rearm_bytes", rearm).put("soft_bytes", soft).put("hard_bytes", hard)
