@@ -1,4 +1,4 @@
-// The routes by which admins see and remove each other. Only the settings add one.
+// Adding an admin from the settings, and the routes by which admins see and remove each other.
 import error
 import json { Json }
 import unicode
@@ -11,6 +11,20 @@ import ./state { admin_role, database }
 pub fn add_routes(edit router: http.Router<Text>) {
   router.read("GET /admins", list)
   router.with(members.slow, group => { group.write("POST /admins/:admin/removal", remove) })
+}
+
+// The library adds each name only once, but for that it takes "Zoë" and "ZOË" to be two names,
+// where a login takes them to be one. It logs a refusal, and the server starts without that admin.
+pub fn add_from_settings() {
+  members.add_admin_from_env_with(
+    "ADMIN_NAME",
+    "ADMIN_PASSWORD",
+    database,
+    role: admin_role,
+    (draft, admin) => {
+      if draft.state.is_removed_admin(admin.name) { fail error.conflict(code: "removed_admin") }
+    },
+  )
 }
 
 data AdminView { name: Text }
@@ -31,7 +45,7 @@ data Removal is Json { password: account.Password }
 // An admin's name needn't be a `Name`, since the settings take any that the library does.
 fn remove(caller: Staff<Text>, request: Request, admin: Str, removal: Removal) -> Response {
   members.confirm_password(request, http.caller_of_staff(caller), removal.password, database)
-  database.write(request, caller, (_, tx) => {
+  database.write(request, caller, (state, tx) => {
     leaver = error.found(tx.members.by_name(admin))
     if leaver.role < admin_role { fail error.not_found() }
     if leaver.id == tx.user_id { fail error.conflict(code: "own_account") }
@@ -39,6 +53,7 @@ fn remove(caller: Staff<Text>, request: Request, admin: Str, removal: Removal) -
     // `as_staff` doesn't cover another admin. The library refuses this change if the caller has
     // been removed meanwhile, so two admins can't remove each other.
     members.remove_account(edit tx, leaver.id, members.allowed_by_app(), database)
+    state.note_removed_admin(leaver.name, tx.now)
     http.empty(204)
   })
 }

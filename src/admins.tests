@@ -132,10 +132,12 @@ test "a user with a removed admin's name keeps their quota, and joins as an ordi
   })
 }
 
-test "an admin can be removed by any spelling that they can log in with" {
+test "an admin is removed by any spelling that they can log in with, and none brings them back" {
   (name, spelling) = each(
     ("Pat", " pAT "),
     ("pat+it@lab.example", "PAT+IT@Lab.Example"),
+    ("Zoë", "ZOË"),
+    ("Σας", "ΣΑΣ"),
     ("Zoë Li", "ZOE\u{308} LI"),
     ("50%?#", "50%?#"),
   )
@@ -145,6 +147,8 @@ test "an admin can be removed by any spelling that they can log in with" {
     start(["ADMIN_NAME={name}", "ADMIN_PASSWORD=their password"])
     expect login_status(spelling, "their password") == 200
     expect remove_admin(root, "root password", spelling).status() == 204
+
+    start(["ADMIN_NAME={spelling}"])
     expect login_status(spelling, "their password") == 401 and admin_names(root) == ["root"]
   })
 }

@@ -64,7 +64,7 @@ fn main() {
   http_config.validate(host)
   _ = mailer.from_settings()
   with saved_state.Store = database.open() {
-    members.add_admin_from_env("ADMIN_NAME", "ADMIN_PASSWORD", database, role: admin_role)
+    admins.add_from_settings()
     cores.each(config.core_count(port), _ => {
       own_mailer = mailer.from_settings()  // Each core needs its own.
       http.serve(

@@ -8,7 +8,7 @@ pub State is saved_state.Stored {
   // This runs after every change, whichever route made it. If a rule is broken, nothing is saved.
   fn rules(before: State, after: State, edit tx: Tx) {
     // A new table won't compile until it's listed here.
-    State { quotas, figures, accounts, servers } = after
+    State { quotas, figures, accounts, servers, removed_admins } = after
     by_admin = tx.role >= admin_role
 
     limits_kept = quotas.all_changes(before.quotas, (_, was, now) => was?.limits == now?.limits)
@@ -27,6 +27,12 @@ pub State is saved_state.Stored {
     servers_kept =
       servers.all_changes(before.servers, (_, was, now) => (was is none) == (now is none))
     tx.guard_rule("only an admin adds or removes a file server", by_admin or servers_kept)
+
+    removals_kept =
+      removed_admins.all_changes(before.removed_admins, (_, _, now) => by_admin and now is not none)
+    kept_removals =
+      tx.keeps_rule("only an admin removes an admin, and it's for good", removals_kept)
+    proved require kept_removals
 
     deadlines_hold = quotas.all_changes(before.quotas, (_, was, now) => {
       if now is some(quota) { is_fair_deadline(was?.grace_deadline, quota, tx.now) } else { true }

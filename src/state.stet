@@ -1,6 +1,7 @@
 // The stored data, and the changes that routes make to it.
 part rules, validity
 
+import unicode
 import server/api_keys
 import server/saved_state { Tx }
 import server/store
@@ -34,12 +35,15 @@ pub AccountIndexes is store.Indexes<Text, Account> {
   fn add_keys(edit self, _user: Text, account: Account) { @member.add_unique(account.member) }
 }
 
+data RemovedAdmin { removed_at: Moment }
+
 pub type State {
   pub readonly quotas: store.Table<Text, Quota> = store.Table(),            // by user
   pub readonly figures: store.Table<(Text, Text), Figure> = store.Table(),  // by user and server
   // by user
   pub readonly accounts: store.Table<Text, Account, store.InMemory, AccountIndexes> = store.Table(),
   pub servers: store.Table<Text, FileServer> = store.Table(),
+  removed_admins: store.Table<Text, RemovedAdmin> = store.Table(),  // by `unicode.name_key`
 }
 
 pub State is store.Tables
@@ -72,6 +76,14 @@ pub fn State.set_address(edit self, user: Str, address: Text?) {
   if not @accounts.update(user, account => { account.address = address }) {
     panic("the user has an account")
   }
+}
+
+pub fn State.is_removed_admin(self, name: Str) -> Bool {
+  @removed_admins.has(unicode.name_key(name))
+}
+
+pub fn State.note_removed_admin(edit self, name: Str, now: Moment) {
+  @removed_admins.put(unicode.name_key(name), RemovedAdmin { removed_at: now })
 }
 
 // Adds the user if they're new.
@@ -168,7 +180,8 @@ pub fn State.remove_user(edit self, user: Str) {
   claim @accounts.row(user) is none and @accounts.differs_only_at(old @accounts, user)
   claim if (old self).adds_up() { @adds_up() }
 
-  State { quotas: _, figures: _, accounts: _, servers: _ } = self  // A new table has to be listed.
+  // A new table has to be listed.
+  State { quotas: _, figures: _, accounts: _, servers: _, removed_admins: _ } = self
   @quotas.remove(user)
   @accounts.remove(user)
   keys = @figures.keys_in(:under(user))

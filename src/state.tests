@@ -50,6 +50,7 @@ fn Keys.allow(self, caller: Str, make_edit: fn(edit State)) -> Bool {
   restart(edit before, "bo", 0, start)
   for server in ["fs1", "fs2"] { before.servers.put(server, FileServer {}) }
   before.add_account("ann", "ann's id")
+  before.note_removed_admin("kim", start)
 
   role = if caller == "admin" { admin_role } else { 0 }
   var after = copy before
@@ -146,6 +147,15 @@ test "only an admin adds or removes a file server" {
     expect (caller == "admin")
       == keys.allow(caller, state => state.servers.put("fs3", FileServer {}))
     expect (caller == "admin") == keys.allow(caller, state => state.servers.remove("fs2"))
+  })
+}
+
+test "only an admin removes an admin, and it's for good" {
+  with_keys(keys => {
+    caller = each("admin", "ann's id", "fs1", "")
+    expect (caller == "admin")
+      == keys.allow(caller, state => state.note_removed_admin("pat", later))
+    expect not keys.allow(caller, state => state.removed_admins.remove("kim"))
   })
 }
 
