@@ -1,3 +1,4 @@
+import tasks
 import server/scenarios { TestClient, anonymous, as_user, kill, power_loss, start }
 import ./lab { add_admin, log_in, remove_admin, with_server }
 
@@ -150,5 +151,66 @@ test "an admin is removed by any spelling that they can log in with, and none br
 
     start(["ADMIN_NAME={spelling}"])
     expect login_status(spelling, "their password") == 401 and admin_names(root) == ["root"]
+  })
+}
+
+test "of two admins who remove each other at the same moment, exactly one is left" {
+  with_server(() => {
+    names = ["root", "pat"]
+    admins = [log_in("root"), add_admin("pat")]
+    replies = simulate(only: [], () => tasks.map_index(2, at => {
+      remove_admin(admins[at], "{names[at]} password", names[1 - at])
+    }))
+
+    winner = if replies[0].status() == 204 { 0 } else { 1 }
+    loser = 1 - winner
+    expect replies[winner].status() == 204
+
+    // It's 403 if they had been signed in by the time that they were removed.
+    expect replies[loser].status() is 401 | 403
+    expect admin_names(log_in(names[winner])) == [names[winner]]
+    expect login_status(names[loser], "{names[loser]} password") == 401
+  })
+}
+
+test "a login or a new password that races its admin's removal leaves them no way in" {
+  with_server(() => {
+    (root, pat) = (log_in("root"), add_admin("pat"))
+    is_login = each(true, false)
+    (raced, removed) = simulate(
+      only: [],
+      () => tasks.all(
+        () => if is_login {
+          anonymous().post("/login", `{"name":"root","password":"root password"}`)
+        } else {
+          root.put("/me/password", `{"old_password":"root password","password":"a new password"}`)
+        },
+        () => remove_admin(pat, "pat password", "root"),
+      ),
+    )
+
+    expect removed.status() == 204 and admin_names(pat) == ["pat"]
+    expect raced.status() is 200 | 401 | 403
+    if raced.status() == 200 {
+      expect as_user("root").with_login(raced).get("/users").status() == 401
+    }
+
+    for password in ["root password", "a new password"] {
+      expect login_status("root", password) == 401
+    }
+  })
+}
+
+test "through crashes and a bad disk, a removal is whole, and lasts once it's been confirmed" {
+  with_server(() => {
+    (root, zoe) = (log_in("root"), add_admin("Zoë"))
+    reply = simulate(() => remove_admin(root, "root password", "Zoë"))
+    start([])
+    was_removed = admin_names(root) == ["root"]
+    if reply.end is :status(204) { expect was_removed }
+
+    start(["ADMIN_NAME=ZOË"])
+    expect zoe.get("/users").status() == if was_removed { 401 } else { 200 }
+    expect login_status("Zoë", "Zoë password") == if was_removed { 401 } else { 200 }
   })
 }

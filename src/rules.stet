@@ -34,6 +34,10 @@ pub State is saved_state.Stored {
       tx.keeps_rule("only an admin removes an admin, and it's for good", removals_kept)
     proved require kept_removals
 
+    // Only an admin removes one, so this leaves at least one without counting them at each change.
+    stays_admin = not by_admin or (tx.members.get(tx.user_id)?.role else 0) >= admin_role
+    tx.guard_rule("an admin is still one after their own change", stays_admin)
+
     deadlines_hold = quotas.all_changes(before.quotas, (_, was, now) => {
       if now is some(quota) { is_fair_deadline(was?.grace_deadline, quota, tx.now) } else { true }
     })

@@ -1,7 +1,7 @@
 // These tests break each rule in `State.rules` on purpose. The routes never do, so nothing else
 // would notice if a rule were weakened or removed.
 import server/members { Members }
-import server/scenarios { main_host, send_sigterm }
+import server/scenarios { anonymous, main_host, send_sigterm }
 import ./lab
 
 with scenarios
@@ -22,13 +22,15 @@ fn charge(edit state: State, user: Str, bytes: Int) {
   state.quotas.put(user, quota.updated(limits, quota.used_bytes + bytes, later))
 }
 
-// The keys of the file servers fs1 and fs2. Only a running server can make one.
+// The keys of the file servers fs1 and fs2, and the admin's id. Only a running server can make one.
 data Keys { members: Members, caller_ids: Map<Text, Text> }
 
 fn with_keys(scene: fn(Keys)) {
   lab.with_server(() => {
     admin = lab.log_in("root")
     var caller_ids = Map<Text, Text>()
+    login = anonymous().post("/login", `{"name":"root","password":"root password"}`)
+    caller_ids["admin"] = login.text_at("id")
     for server in ["fs1", "fs2"] {
       caller_ids[server] = "key:{lab.add_key(admin, server).text_at("id")}"
     }
@@ -43,7 +45,7 @@ fn with_keys(scene: fn(Keys)) {
 }
 
 // Returns whether the rules let `caller` make this edit, an hour after Ann went above soft. The
-// caller is a file server's name, or else an id.
+// caller is "admin", a file server's name, or else an id.
 fn Keys.allow(self, caller: Str, make_edit: fn(edit State)) -> Bool {
   var before = State {}
   restart(edit before, "ann", 150, start)
@@ -156,6 +158,23 @@ test "only an admin removes an admin, and it's for good" {
     expect (caller == "admin")
       == keys.allow(caller, state => state.note_removed_admin("pat", later))
     expect not keys.allow(caller, state => state.removed_admins.remove("kim"))
+  })
+}
+
+test "an admin is still one after their own change" {
+  with_keys(keys => {
+    admin_id = keys.caller_ids["admin"]
+    var tx = saved_state.fake_tx(admin_id, later, admin_role)
+    tx.members = copy keys.members
+    fate = each("stays", "is removed", "is demoted")
+    if fate == "is removed" {
+      members.remove_account(edit tx, admin_id, members.allowed_by_app(), database)
+    } else if fate == "is demoted" {
+      members.set_role(edit tx, admin_id, 0, members.allowed_by_app(), database)
+    }
+
+    saved_state.run_rules(State {}, State {}, edit tx)
+    expect (tx.broken_rule is none) == (fate == "stays")
   })
 }
 
