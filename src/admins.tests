@@ -8,10 +8,7 @@ fn admin_names(admin: TestClient) -> List<Text> {
   json.decode<AdminList>(admin.get("/admins").body).admins.map(each_admin => copy each_admin.name)
 }
 
-fn login_status(name: Str, password: Str) -> Int {
-  login = json.object().put("name", name).put("password", password).finish()
-  anonymous().post("/login", login).status()
-}
+fn login_status(name: Str, password: Str) -> Int { lab.try_login(name, password).status() }
 
 // Root set this lab up, and Pat became an admin later. There's also a user called root.
 data Handover { root: TestClient, pat: TestClient, ann: TestClient, fs1: TestClient, bo_code: Text }
@@ -123,7 +120,7 @@ test "a user with a removed admin's name keeps their quota, and joins as an ordi
     expect anonymous().post("/join", joining.finish()).status() == 204
 
     start([])  // The settings still name root.
-    login = anonymous().post("/login", `{"name":"root","password":"a new password"}`)
+    login = lab.try_login("root", "a new password")
     user = as_user("the user root").with_login(login)
     own = user.get("/me")
     expect own.int_at("used_bytes") == 150 and own.text_at("grace_deadline") == deadline
@@ -181,7 +178,7 @@ test "a login or a new password that races its admin's removal leaves them no wa
       only: [],
       () => tasks.all(
         () => if is_login {
-          anonymous().post("/login", `{"name":"root","password":"root password"}`)
+          lab.try_login("root", "root password")
         } else {
           root.put("/me/password", `{"old_password":"root password","password":"a new password"}`)
         },

@@ -5,6 +5,17 @@ import server/request_search
 import server/scenarios { as_user }
 import ./lab { with_server }
 
+// Each customer's set-up has two admins to remove, and only a restart can add one.
+fn with_spare_admins(scene: fn()) {
+  with_server(() => {
+    for name in access_test.names {
+      for prefix in ["former", "leaving"] { _ = lab.add_admin("{prefix}-{name}") }
+    }
+
+    scene()
+  })
+}
+
 // A customer is one user. The next two tests find each route by themselves, including new ones.
 fn set_up_customer(name: Str) -> Customer {
   admin = lab.log_in("root")
@@ -15,22 +26,28 @@ fn set_up_customer(name: Str) -> Customer {
   spare = lab.log_in(name)
   lab.give_address(user, "{name}@example.com")
   for bytes in [150, 90] { _ = lab.report(server, name, bytes) }
+  _ = lab.remove_admin(admin, "root password", "former-{name}")
+  removal =
+    admin.new_request("POST", "/admins/leaving-{name}/removal", `{"password":"root password"}`)
 
   Customer {
     people: [user],
     staff: [admin, server],
     staff_only: ["/admins/*", "/users/*", "/servers/*", "/reports", "/decisions/*"],
     refused: [(server, "/* except /reports /decisions/* /join /login /healthz")],
-    leavers: [(spare, spare.new_request("POST", "/logout", ""))],
+    leavers: [
+      (spare, spare.new_request("POST", "/logout", "")),
+      (lab.log_in("leaving-{name}"), removal),
+    ],
   }
 }
 
 test "each route keeps users apart, and refuses the wrong kind of caller" with scenarios {
   set_time_limit(5m)
-  access_test.run(with_server, set_up_customer, [:shared_input("POST /join", "code")])
+  access_test.run(with_spare_admins, set_up_customer, [:shared_input("POST /join", "code")])
 }
 
 test "no sequence of requests breaks a rule" (seed: request_search.Seed) with scenarios {
   set_time_limit(5m)
-  request_search.run(with_server, seed, set_up_customer)
+  request_search.run(with_spare_admins, seed, set_up_customer)
 }

@@ -1,6 +1,6 @@
 // Compares the whole server with a plain model, over generated steps.
 import json
-import server/scenarios { Reply, TestClient, checkpoint, kill, move_clock, start, wait }
+import server/scenarios { Reply, TestClient, as_user, checkpoint, kill, move_clock, start, wait }
 import ./lab { with_server }
 
 // One name begins with the other, which a lookup by prefix would confuse.
@@ -28,7 +28,12 @@ type Step =
   | pass_time
   | upset(Upset)
 
-type Upset = remove_user(User) | replace_server(Server) | toggle_address(User) | restart
+type Upset =
+  | remove_user(User)
+  | replace_server(Server)
+  | toggle_address(User)
+  | replace_admin
+  | restart
 
 data Figure { bytes: Int, measured: Int }
 
@@ -76,6 +81,7 @@ fn Model.settle(edit self) {
 // The running server's callers, beside the model of it.
 type Trial {
   admin: TestClient,
+  admin_name: Text = "root",
   began: Moment,
   servers: Map<Server, TestClient> = Map(),
   logins: Map<User, TestClient> = Map(),
@@ -97,6 +103,7 @@ fn Trial.take_step(edit self, step: Step) {
     :upset(:remove_user(user)) => @remove_user(user)
     :upset(:replace_server(server)) => @replace_server(server)
     :upset(:toggle_address(user)) => @toggle_address(user)
+    :upset(:replace_admin) => @replace_admin()
     :upset(:restart) => {
       kill()
       start([])
@@ -147,6 +154,17 @@ fn Trial.replace_server(edit self, server: Server) {
   successor = lab.add_server(@admin, server.name)
   expect lab.report(@servers[server], "ann", 4).status() == 401
   @servers[server] = successor
+}
+
+// Adds an admin, who removes the last one. That changes nothing in the model.
+fn Trial.replace_admin(edit self) {
+  name = "admin{@step_count}"
+  start(["ADMIN_NAME={name}"])  // They get the password that root had, which `lab.add_key` sends.
+  successor = as_user(name).with_login(lab.try_login(name, "root password"))
+  expect lab.remove_admin(successor, "root password", @admin_name).status() == 204
+  expect @admin.get("/users").status() == 401
+  @admin = successor
+  @admin_name = name
 }
 
 // Removes the user's address if they have one, and otherwise confirms a new one.

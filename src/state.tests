@@ -29,8 +29,7 @@ fn with_keys(scene: fn(Keys)) {
   lab.with_server(() => {
     admin = lab.log_in("root")
     var caller_ids = Map<Text, Text>()
-    login = anonymous().post("/login", `{"name":"root","password":"root password"}`)
-    caller_ids["admin"] = login.text_at("id")
+    caller_ids["admin"] = lab.try_login("root", "root password").text_at("id")
     for server in ["fs1", "fs2"] {
       caller_ids[server] = "key:{lab.add_key(admin, server).text_at("id")}"
     }
