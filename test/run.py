@@ -34,17 +34,16 @@ class Relay(socketserver.StreamRequestHandler):
             self.wfile.write(b"221 bye\r\n" if line.startswith(b"QUIT") else b"250 ok\r\n")
 
 
-def start(relay):
+def start(relay, **more_settings):
     settings = {
         "ADMIN_NAME": "root",
         "ADMIN_PASSWORD": PASSWORD,
         "MAIL_FROM": "quotas@lab.example",
         "SMTP": f"127.0.0.1:{relay.server_address[1]}",
-        "SMTP_TLS": "false",
     }
     server = subprocess.Popen(
         [os.environ["PROGRAM"]],
-        env=os.environ | settings,
+        env=os.environ | settings | more_settings,
         stdout=subprocess.PIPE,
         stderr=open("server.log", "a"),
     )
@@ -65,9 +64,9 @@ def call(token, method, path, body=None, status=200):
     return text and json.loads(text)
 
 
-def report(key, bytes_each):
+def report(key, bytes_each, users=USERS):
     now = datetime.datetime.now(datetime.timezone.utc).isoformat()
-    body = {"measured_at": now, "used_bytes": dict.fromkeys(USERS, bytes_each)}
+    body = {"measured_at": now, "used_bytes": dict.fromkeys(users, bytes_each)}
     return call(key, "POST", "/reports", body)["decisions"]
 
 
@@ -103,7 +102,7 @@ def main():
     relay = socketserver.ThreadingTCPServer(("127.0.0.1", 0), Relay)
     relay.daemon_threads = True
     threading.Thread(target=relay.serve_forever, daemon=True).start()
-    server = start(relay)
+    server = start(relay, SMTP_TLS="false")
     try:
         admin = log_in("root")
         limits = {"rearm_bytes": 8 << 30, "soft_bytes": 10 << 30, "hard_bytes": 12 << 30}
@@ -128,7 +127,7 @@ def main():
 
         server.kill()
         server.wait()
-        server = timed("a restart", lambda: start(relay))
+        server = timed("a restart", lambda: start(relay, SMTP_TLS="false"))
         decisions = timed("all decisions", lambda: call(keys[0], "GET", "/decisions"))["decisions"]
         assert [each["may_write"] for each in decisions] == [False] * len(USERS)
         timed("retiring a server", lambda: call(admin, "DELETE", f"/servers/{SERVERS[0]}", status=204))
@@ -142,4 +141,5 @@ def main():
         server.kill()
 
 
-main()
+if __name__ == "__main__":
+    main()
