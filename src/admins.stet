@@ -44,8 +44,26 @@ data Removal is Json { password: account.Password }
 
 // An admin's name needn't be a `Name`, since the settings take any that the library does.
 fn remove(caller: Staff<Text>, request: Request, admin: Str, removal: Removal) -> Response {
+  claim before members.remove_account(_, _, _, _) {
+    members.confirm_password(_, _, removal.password, _) returned _
+  }
+
   members.confirm_password(request, http.caller_of_staff(caller), removal.password, database)
   database.write(request, caller, (state, tx) => {
+    // Only the admin who was named goes, who is never the caller or a user.
+    claim before members.remove_account(_, id, _, _) {
+      (old tx).members.by_name(admin) is some(named)
+        and id == named.id
+        and named.role >= admin_role
+        and id != (old tx).user_id
+    }
+
+    claim if succeeds { members.remove_account returned _ }
+    claim identical(state.quotas, (old state).quotas)
+      and identical(state.figures, (old state).figures)
+    claim identical(state.accounts, (old state).accounts)
+      and identical(state.servers, (old state).servers)
+
     leaver = error.found(tx.members.by_name(admin))
     if leaver.role < admin_role { fail error.not_found() }
     if leaver.id == tx.user_id { fail error.conflict(code: "own_account") }

@@ -30,6 +30,8 @@ claim never uses jobs.Queue.remove_for except [addresses.confirm_address]
 claim never uses jobs.Queue.cancel
 claim never uses state.State.set_address except [addresses.confirm_address, addresses.remove]
 claim never uses email_codes.request except [addresses.request_code]
+claim never uses members.allowed_by_app except [admins.remove]
+claim never uses members.set_role
 claim never uses network except [http.serve, Mailer.send]
 claim never uses Mailer.send except [warnings.send, addresses.send_code]
 
