@@ -74,8 +74,12 @@ def log_in(name):
     return call(None, "POST", "/login", {"name": name, "password": PASSWORD})["token"]
 
 
+def invite(admin, name):
+    return call(admin, "POST", f"/users/{name}/invitation", status=201)["code"]
+
+
 def confirm_address(admin, name):
-    code = call(admin, "POST", f"/users/{name}/invitation", status=201)["code"]
+    code = invite(admin, name)
     call(None, "POST", "/join", {"code": code, "password": PASSWORD}, status=204)
     user = log_in(name)
     call(user, "POST", "/me/address/code", {"email": "ann@lab.example"}, status=202)
@@ -110,6 +114,8 @@ def main():
             list(pool.map(lambda user: call(admin, "PUT", f"/users/{user}", limits, 201), USERS))
         call(admin, "PUT", "/users/one-more", limits, status=409)
         confirm_address(admin, USERS[0])
+        with ThreadPoolExecutor(16) as pool:
+            list(pool.map(lambda user: invite(admin, user), USERS[1:]))
 
         login = {"password": PASSWORD}
         keys = [call(admin, "POST", f"/servers/{name}/keys", login, 201)["key"] for name in SERVERS]
@@ -127,7 +133,13 @@ def main():
 
         server.kill()
         server.wait()
-        server = timed("a restart", lambda: start(relay, SMTP_TLS="false"))
+        server = timed("a restart", lambda: start(relay, SMTP_TLS="false", ADMIN_NAME="pat"))
+        former, admin = admin, log_in("pat")
+        admins = timed("all admins", lambda: call(admin, "GET", "/admins"))["admins"]
+        assert admins == [{"name": "pat"}, {"name": "root"}]
+        timed("removing an admin", lambda: call(admin, "POST", "/admins/root/removal", login, 204))
+        call(former, "GET", "/users", status=401)
+
         decisions = timed("all decisions", lambda: call(keys[0], "GET", "/decisions"))["decisions"]
         assert [each["may_write"] for each in decisions] == [False] * len(USERS)
         timed("retiring a server", lambda: call(admin, "DELETE", f"/servers/{SERVERS[0]}", status=204))
