@@ -32,6 +32,8 @@ claim never uses state.State.set_address except [addresses.confirm_address, addr
 claim never uses email_codes.request except [addresses.request_code]
 claim never uses members.allowed_by_app except [admins.remove]
 claim never uses members.set_role
+claim never uses members.add_admin_from_env
+claim never uses members.add_admin_from_env_with except [admins.add_from_settings]
 claim never uses network except [http.serve, Mailer.send]
 claim never uses Mailer.send except [warnings.send, addresses.send_code]
 
