@@ -21,6 +21,11 @@ There are none.
 11. There is always at least one admin, even if two try to remove each other at the same moment.
 12. Removing an admin changes no user's account, limits, usage, deadline or address, and stops no file
     server's key.
+13. A user on a plan always has exactly that plan's limits. A change to a plan reaches all of its users
+    or none, even through a crash, and nobody else.
+14. A file server can add a user only on the default plan, and can never change a plan, the default, or
+    an existing user's plan or limits.
+15. No change of plan moves my deadline or warns me again, unless I've been below my rearm level.
 
 ## Other rules
 
@@ -33,19 +38,33 @@ There are none.
 - Confirming an address during a grace period sends no late warning. The reply shows the deadline.
 - A rearm level of 0 is accepted. Usage can't fall below 0, so that user gets one grace period and one
   warning until their limits change.
-- Grace is seven days, unless an admin sets another period for that user.
+- Grace is seven days, unless an admin sets another period for that user or their plan.
 - A new user starts at 0 bytes with no deadline, so their first figure above soft is a crossing.
 - New limits apply at once, as a report would. Lowering soft below a user's usage starts their grace
   and warns them, and raising the rearm level above it clears their deadline. Changing the grace
-  period doesn't move a deadline that's already set.
+  period doesn't move a deadline that's already set. A change to a user's plan, or a move to another,
+  acts in the same way.
+- A user is on one plan, or has limits of their own. Giving them limits takes them off their plan, even
+  if the limits are the same. A body that has `plan`, even as null, may have nothing else.
+- Naming a plan that doesn't exist gets 404, except to create it. That includes an empty `?plan=`. A
+  plan that has users, or is the default, can't be deleted, and gets 409.
+- A preview counts a plan's users, those who'd get a new deadline, and those who may write now but then
+  couldn't. One user can count in both.
+- While there's a default plan, a report adds each name that has no quota as a user on that plan, even
+  one who was removed. Their figure counts at once, and those on other servers count from each one's
+  next report. A name is left out if it's in `except`, where case matters, if a user may not have it,
+  or if its figure is 0. If only some fit, those first in byte order are added.
+- `except` takes any text, such as `host$`, so a report's `unknown` can be copied into it. Changing or
+  clearing the default affects no existing user, and clearing it gets 204 even if there's none.
 - Reaching the hard limit sends no mail of its own. If soft equals hard, a user who is exactly there
   is blocked without a warning, since they aren't above soft.
 - Quotas apply whether or not the user has joined or confirmed an address.
-- A report's figures for names that have no quota aren't kept. Asking about such a name gets 404, and
-  the file server decides what to do.
+- A report's figures for names that it leaves without a quota aren't kept, so a late report can add a
+  user whom a newer one gave as 0. Asking about such a name gets 404 and adds nobody, and the file
+  server decides what to do.
 - A report is refused whole if a figure is out of range, a name comes twice, or `measured_at` is more
-  than five minutes ahead of the service's clock. Of two figures with the same time, the later to
-  arrive counts. Grace is counted from when the report arrives.
+  than five minutes ahead of the service's clock. It then adds nobody. Of two figures with the same
+  time, the later to arrive counts. Grace is counted from when the report arrives.
 - A file server that goes silent keeps its figures until an admin removes it.
 - A warning that the relay can't or won't take is tried again, about every ten minutes, until the user
   falls below their rearm level, removes their address or is removed. It goes to the address that
@@ -57,15 +76,17 @@ There are none.
 - A user may ask for ten codes an hour, and then gets 429. One spelling of an address is mailed at most
   five an hour. A restart resets both counts.
 - Whoever holds an invitation's code can use it, including the admin who made it.
-- A user's or a file server's name is 1 to 64 letters, digits or `. _ - @`. Case matters for quotas but
-  not for logging in, so of `ann` and `Ann` only one can be invited. A user who has an admin's name
-  can't be until that admin is removed, and then joins as an ordinary user.
+- A user's, a plan's or a file server's name is 1 to 64 letters, digits or `. _ - @`, other than `.` and
+  `..`, which no path can name. Case matters for quotas and plans but not for logging in, so of `ann`
+  and `Ann` only one can be invited. A user who has an admin's name can't be until that admin is
+  removed, and then joins as an ordinary user.
 - Admins are added only through the settings, and each name only once, so a restart doesn't bring a
   removed admin back. They're listed in order of name, ignoring case.
 - Any admin may remove any other, whose name is matched as it is for logging in. The caller's password
   is checked first, and a wrong one gets 403. Then a name that isn't an admin's gets 404, even if it's
   a user's, and the caller's own gets 409. A refused request removes nobody.
-- What a removed admin did stays: limits, file servers, keys and open invitations.
+- What a removed admin did stays: limits, plans, the default plan, file servers, keys and open
+  invitations.
 - When SMTP_LOGIN is set, the service logs in to the relay with it, over TLS.
-- There can be 10,000 users and 100 file servers. A limit or a figure is under 2^53 bytes, and a grace
-  period is from 0 seconds to ten years.
+- There can be 10,000 users, 100 plans, 100 file servers and 1,000 names in `except`. A limit or a
+  figure is under 2^53 bytes, and a grace period is from 0 seconds to ten years.
