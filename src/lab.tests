@@ -35,10 +35,18 @@ pub fn remove_admin(caller: TestClient, password: Str, name: Str) -> Reply {
   caller.post("/admins/{name.percent_encode()}/removal", body)
 }
 
-// The grace period is an hour.
-pub fn set_limits(admin: TestClient, user: Str, rearm: Int, soft: Int, hard: Int) -> Reply {
+pub fn limits_json(rearm: Int, soft: Int, hard: Int, grace: Int = 3_600) -> Text {
   levels = json.object().put("rearm_bytes", rearm).put("soft_bytes", soft).put("hard_bytes", hard)
-  admin.put("/users/{user}", levels.put("grace_seconds", 3_600).finish())
+  levels.put("grace_seconds", grace).finish()
+}
+
+// The grace period is an hour, here and for a plan.
+pub fn set_limits(admin: TestClient, user: Str, rearm: Int, soft: Int, hard: Int) -> Reply {
+  admin.put("/users/{user}", limits_json(rearm, soft, hard))
+}
+
+pub fn set_plan(admin: TestClient, plan: Str, rearm: Int, soft: Int, hard: Int) -> Reply {
+  admin.put("/plans/{plan}", limits_json(rearm, soft, hard))
 }
 
 pub fn add_key(admin: TestClient, server: Str) -> Reply {

@@ -14,6 +14,7 @@ import ./accounts
 import ./addresses
 import ./admins
 import ./mailer { Mailer }
+import ./plans
 import ./privacy
 import ./quota
 import ./reports
@@ -43,6 +44,7 @@ fn add_routes(edit router: http.Router<Text>, mailer: Mailer) {
   accounts.add_routes(edit router)
   addresses.add_routes(edit router, mailer)
   admins.add_routes(edit router)
+  plans.add_routes(edit router)
   reports.add_routes(edit router)
   servers.add_routes(edit router)
   users.add_routes(edit router)
@@ -61,7 +63,7 @@ fn main() {
   http_config = http.Config {
     max_body: 65_536,
     staff_role: admin_role,
-    logged_params: ["user", "server", "id", "admin"],
+    logged_params: ["user", "server", "id", "admin", "plan"],
   }
 
   // Check the settings first, since opening the data may upgrade it, and that can't be undone.

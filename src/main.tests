@@ -33,7 +33,7 @@ fn set_up_customer(name: Str) -> Customer {
   Customer {
     people: [user],
     staff: [admin, server],
-    staff_only: ["/admins/*", "/users/*", "/servers/*", "/reports", "/decisions/*"],
+    staff_only: ["/admins/*", "/plans/*", "/users/*", "/servers/*", "/reports", "/decisions/*"],
     refused: [(server, "/* except /reports /decisions/* /join /login /healthz")],
     leavers: [
       (spare, spare.new_request("POST", "/logout", "")),

@@ -8,12 +8,16 @@ pub State is saved_state.Stored {
   // This runs after every change, whichever route made it. If a rule is broken, nothing is saved.
   fn rules(before: State, after: State, edit tx: Tx) {
     // A new table won't compile until it's listed here.
-    State { quotas, figures, accounts, servers, removed_admins } = after
+    State { quotas, figures, accounts, servers, removed_admins, plans } = after
     by_admin = tx.role >= admin_role
 
     limits_kept = quotas.all_changes(before.quotas, (_, was, now) => was?.limits == now?.limits)
     kept_limits = tx.keeps_rule("only an admin changes limits", by_admin or limits_kept)
     proved require kept_limits
+
+    plans_kept = plans.all_changes(before.plans, (_, _, _) => by_admin)
+    kept_plans = tx.keeps_rule("only an admin changes a plan", plans_kept)
+    proved require kept_plans
 
     // Otherwise someone could take over a user's account, and then change their address.
     owners_kept = accounts.all_changes(before.accounts, (_, was, now) => {
@@ -86,6 +90,12 @@ pub State is saved_state.Stored {
       "there are at most 100 file servers",
       servers.size() <= max_servers,
       message: "There are too many file servers.",
+    )
+
+    tx.guard_rule(
+      "there are at most 100 plans",
+      plans.size() <= max_plans,
+      message: "There are too many plans.",
     )
 
     if not tx.skips_proof {

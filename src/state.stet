@@ -1,5 +1,5 @@
 // The stored data, and the changes that routes make to it.
-part rules, validity
+part enrollment, rules, validity
 
 import unicode
 import server/api_keys
@@ -14,7 +14,7 @@ const max_servers = 100
 
 const name_characters = ascii_set_where(c => c.is_letter() or c.is_digit() or "._-@".has(c))
 
-// A user's login name on the file servers, or a file server's name.
+// A user's login name on the file servers, or a plan's or a file server's name.
 pub type Name = Text where is_name(it), "must be 1 to 64 letters, digits or . _ - @"
 
 fn is_name(text: Str) -> Bool {
@@ -35,6 +35,8 @@ pub AccountIndexes is store.Indexes<Text, Account> {
   fn add_keys(edit self, _user: Text, account: Account) { @member.add_unique(account.member) }
 }
 
+pub data Plan { limits: Limits }
+
 data RemovedAdmin { removed_at: Moment }
 
 pub type State {
@@ -44,6 +46,7 @@ pub type State {
   pub readonly accounts: store.Table<Text, Account, store.InMemory, AccountIndexes> = store.Table(),
   pub servers: store.Table<Text, FileServer> = store.Table(),
   removed_admins: store.Table<Text, RemovedAdmin> = store.Table(),  // by `unicode.name_key`
+  pub readonly plans: store.Table<Text, Plan> = store.Table(),
 }
 
 pub State is store.Tables
@@ -181,7 +184,7 @@ pub fn State.remove_user(edit self, user: Str) {
   claim if (old self).adds_up() { @adds_up() }
 
   // A new table has to be listed.
-  State { quotas: _, figures: _, accounts: _, servers: _, removed_admins: _ } = self
+  State { quotas: _, figures: _, accounts: _, servers: _, removed_admins: _, plans: _ } = self
   @quotas.remove(user)
   @accounts.remove(user)
   keys = @figures.keys_in(:under(user))

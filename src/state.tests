@@ -52,6 +52,7 @@ fn Keys.allow(self, caller: Str, make_edit: fn(edit State)) -> Bool {
   for server in ["fs1", "fs2"] { before.servers.put(server, FileServer {}) }
   before.add_account("ann", "ann's id")
   before.note_removed_admin("kim", start)
+  before.plans.put("spare", Plan { limits })
 
   role = if caller == "admin" { admin_role } else { 0 }
   var after = copy before
@@ -71,6 +72,16 @@ test "only an admin changes limits" {
     })
 
     expect (caller == "admin") == keys.allow(caller, state => state.quotas.remove("bo"))
+  })
+}
+
+test "only an admin changes a plan" {
+  with_keys(keys => {
+    caller = each("admin", "ann's id", "fs1", "")
+    roomier = Plan { limits: Limits { ..limits, hard_bytes: 300 } }
+    expect (caller == "admin") == keys.allow(caller, state => state.plans.put("new", roomier))
+    expect (caller == "admin") == keys.allow(caller, state => state.plans.put("spare", roomier))
+    expect (caller == "admin") == keys.allow(caller, state => state.plans.remove("spare"))
   })
 }
 

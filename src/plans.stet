@@ -1,0 +1,48 @@
+// The routes by which an admin manages plans, which are named sets of limits.
+import error
+import json { Json }
+import server/http { Request, Response, Staff }
+import server/verbs { Verbs }
+import ./quota { Limits }
+import ./state { database, Name, State }
+
+pub fn add_routes(edit router: http.Router<Text>) {
+  router.read("GET /plans", list)
+  router.write("PUT /plans/:plan", set_limits)
+  router.write("DELETE /plans/:plan", remove)
+}
+
+// Fails with 404 if there's no such plan. This takes any text, as a body or a query may have.
+pub fn limits_of(state: State, plan: Str) -> Limits {
+  if not state.has_plan(plan) { fail error.not_found() }
+  state.limits_of_plan(plan)
+}
+
+data PlanView is Json { plan: Text, limits: Limits }
+data PlanList is Json { plans: List<PlanView> }
+
+fn view(state: State, plan: Str) -> PlanView {
+  PlanView { plan, limits: state.limits_of_plan(plan) }
+}
+
+fn list(_: Staff<Text>, request: Request) -> PlanList {
+  database.read(request, state => {
+    PlanList { plans: state.plans.all().keys().map(plan => view(state, plan)) }
+  })
+}
+
+fn set_limits(admin: Staff<Text>, request: Request, plan: Name, limits: Limits) -> Response {
+  database.write(request, admin, (state, _) => {
+    status: u16 = if state.has_plan(plan) { 200 } else { 201 }
+    state.set_plan(plan, limits)
+    http.json_of(status, view(state, plan))
+  })
+}
+
+fn remove(admin: Staff<Text>, request: Request, plan: Name) -> Response {
+  database.write(request, admin, (state, _) => {
+    _ = limits_of(state, plan)
+    state.remove_plan(plan)
+    http.empty(204)
+  })
+}
