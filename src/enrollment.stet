@@ -11,7 +11,30 @@ pub fn State.limits_of_plan(self, plan: Str) -> Limits {
   @plans.get(plan)?.limits else panic("the plan exists")
 }
 
-// Adds the plan if it's new.
-pub fn State.set_plan(edit self, plan: Name, limits: Limits) { @plans.put(plan, Plan { limits }) }
+pub fn State.users_on(self, plan: Str) -> List<Text> {
+  @enrollments.all_with_key(it => it.plan, plan).keys()
+}
 
-pub fn State.remove_plan(edit self, plan: Str) { @plans.remove(plan) }
+pub fn State.count_users_on(self, plan: Str) -> Int { @enrollments.count_by(it => it.plan, plan) }
+
+// Adds the plan if it's new. Its users get the limits in the same change, so a crash can't part
+// them.
+pub fn State.set_plan(edit self, edit tx: Tx, plan: Name, limits: Limits) {
+  @plans.put(plan, Plan { limits })
+  for user in @users_on(plan) {
+    @update_quota(edit tx, user, limits, @quota_of(user).used_bytes)
+  }
+}
+
+// Returns false, and changes nothing, if the plan is in use.
+pub fn State.remove_plan(edit self, plan: Str) -> Bool {
+  if @count_users_on(plan) > 0 { return false }
+  @plans.remove(plan)
+  true
+}
+
+// Puts a new or an existing user on the plan, which has to exist.
+pub fn State.enroll(edit self, edit tx: Tx, user: Name, plan: Str) {
+  @enrollments.put(user, Enrollment { plan })
+  @apply_limits(edit tx, user, @limits_of_plan(plan))
+}

@@ -49,6 +49,10 @@ pub fn set_plan(admin: TestClient, plan: Str, rearm: Int, soft: Int, hard: Int) 
   admin.put("/plans/{plan}", limits_json(rearm, soft, hard))
 }
 
+pub fn enroll(admin: TestClient, user: Str, plan: Str) -> Reply {
+  admin.put("/users/{user}", json.object().put("plan", plan).finish())
+}
+
 pub fn add_key(admin: TestClient, server: Str) -> Reply {
   admin.post("/servers/{server}/keys", `{"password":"root password"}`)
 }
@@ -65,6 +69,11 @@ pub fn report(server: TestClient, user: Str, bytes: Int, at: Moment? = none) -> 
   server.post("/reports", body.object("used_bytes", json.object().put(user, bytes)).finish())
 }
 
+// `used_bytes` is a JSON object.
+pub fn report_all(server: TestClient, used_bytes: Str, at: Moment? = none) -> Reply {
+  server.post("/reports", "\{\"measured_at\":\"{at else now()}\",\"used_bytes\":{used_bytes}}")
+}
+
 pub fn standing(server: TestClient, user: Str) -> Text {
   server.get("/decisions/{user}").text_at("standing")
 }
@@ -79,6 +88,11 @@ pub fn join(user: Str, code: Str) -> Reply {
 // Adds a user whose limits are 80, 100 and 200 bytes, and logs them in.
 pub fn add_user(admin: TestClient, user: Str) -> TestClient {
   _ = set_limits(admin, user, 80, 100, 200)
+  let_in(admin, user)
+}
+
+// Invites a user who has a quota, and logs them in.
+pub fn let_in(admin: TestClient, user: Str) -> TestClient {
   expect join(user, invite(admin, user).text_at("code")).status() == 204
   log_in(user)
 }

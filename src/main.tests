@@ -25,6 +25,8 @@ fn set_up_customer(name: Str) -> Customer {
   user = as_user(name).with_login(lab.add_user(admin, name).put("/me/password", passwords.finish()))
   spare = lab.log_in(name)
   lab.give_address(user, "{name}@example.com")
+  _ = lab.set_plan(admin, "standard", 80, 100, 200)
+  _ = lab.enroll(admin, name, "standard")
   for bytes in [150, 90] { _ = lab.report(server, name, bytes) }
   _ = lab.remove_admin(admin, "root password", "former-{name}")
   removal =

@@ -8,21 +8,22 @@ import ./state { database, Name, State }
 
 pub fn add_routes(edit router: http.Router<Text>) {
   router.read("GET /plans", list)
-  router.write("PUT /plans/:plan", set_limits)
   router.write("DELETE /plans/:plan", remove)
+
+  // One plan may have every user.
+  router.with(http.Options { cpu: 2s }, group => { group.write("PUT /plans/:plan", set_limits) })
 }
 
-// Fails with 404 if there's no such plan. This takes any text, as a body or a query may have.
-pub fn limits_of(state: State, plan: Str) -> Limits {
+// Fails with 404 if there's no such plan.
+pub fn check_exists(state: State, plan: Str) {
   if not state.has_plan(plan) { fail error.not_found() }
-  state.limits_of_plan(plan)
 }
 
-data PlanView is Json { plan: Text, limits: Limits }
+data PlanView is Json { plan: Text, limits: Limits, users: Int }
 data PlanList is Json { plans: List<PlanView> }
 
 fn view(state: State, plan: Str) -> PlanView {
-  PlanView { plan, limits: state.limits_of_plan(plan) }
+  PlanView { plan, limits: state.limits_of_plan(plan), users: state.count_users_on(plan) }
 }
 
 fn list(_: Staff<Text>, request: Request) -> PlanList {
@@ -32,17 +33,17 @@ fn list(_: Staff<Text>, request: Request) -> PlanList {
 }
 
 fn set_limits(admin: Staff<Text>, request: Request, plan: Name, limits: Limits) -> Response {
-  database.write(request, admin, (state, _) => {
+  database.write(request, admin, (state, tx) => {
     status: u16 = if state.has_plan(plan) { 200 } else { 201 }
-    state.set_plan(plan, limits)
+    state.set_plan(edit tx, plan, limits)
     http.json_of(status, view(state, plan))
   })
 }
 
 fn remove(admin: Staff<Text>, request: Request, plan: Name) -> Response {
   database.write(request, admin, (state, _) => {
-    _ = limits_of(state, plan)
-    state.remove_plan(plan)
+    check_exists(state, plan)
+    if not state.remove_plan(plan) { fail error.conflict(code: "in_use") }
     http.empty(204)
   })
 }

@@ -11,12 +11,14 @@ fn outcome<T>(reply: fn() -> T fails error.Error) -> Outcome<T> {
   :shown(reply() catch refusal { return :refused(refusal) })
 }
 
-// Other users' limits, usage, deadlines and addresses make no difference to a user's view. A proof
-// can't compare walks of two tables, so the figures are left to `UserView.is_right` and the tests.
+// Other users' plans, limits, usage, deadlines and addresses make no difference to a user's view. A
+// proof can't compare walks of two tables, so the figures are left to `UserView.is_right` and the
+// tests.
 pub fn other_users_are_hidden(one: State, another: State, user: Str, now: Moment) -> ProofOnly<Bool>
     fails nothing {
   proved require one.quotas.row(user) == another.quotas.row(user)
   proved require one.accounts.row(user) == another.accounts.row(user)
+  proved require one.enrollments.row(user) == another.enrollments.row(user)
   proved require identical(one.figures, another.figures)
   claim result
 

@@ -8,7 +8,7 @@ pub State is saved_state.Stored {
   // This runs after every change, whichever route made it. If a rule is broken, nothing is saved.
   fn rules(before: State, after: State, edit tx: Tx) {
     // A new table won't compile until it's listed here.
-    State { quotas, figures, accounts, servers, removed_admins, plans } = after
+    State { quotas, figures, accounts, servers, removed_admins, plans, enrollments } = after
     by_admin = tx.role >= admin_role
 
     limits_kept = quotas.all_changes(before.quotas, (_, was, now) => was?.limits == now?.limits)
@@ -18,6 +18,10 @@ pub State is saved_state.Stored {
     plans_kept = plans.all_changes(before.plans, (_, _, _) => by_admin)
     kept_plans = tx.keeps_rule("only an admin changes a plan", plans_kept)
     proved require kept_plans
+
+    enrollments_kept = enrollments.all_changes(before.enrollments, (_, _, _) => by_admin)
+    kept_enrollments = tx.keeps_rule("only an admin changes who is on a plan", enrollments_kept)
+    proved require kept_enrollments
 
     // Otherwise someone could take over a user's account, and then change their address.
     owners_kept = accounts.all_changes(before.accounts, (_, was, now) => {

@@ -37,6 +37,14 @@ pub AccountIndexes is store.Indexes<Text, Account> {
 
 pub data Plan { limits: Limits }
 
+// A user has one while they're on a plan. Their quota then holds a copy of its limits.
+pub data Enrollment { plan: Text }
+pub data EnrollmentIndexes { plan: store.Index<Text> }
+
+pub EnrollmentIndexes is store.Indexes<Text, Enrollment> {
+  fn add_keys(edit self, _user: Text, enrollment: Enrollment) { @plan.add(enrollment.plan) }
+}
+
 data RemovedAdmin { removed_at: Moment }
 
 pub type State {
@@ -47,6 +55,9 @@ pub type State {
   pub servers: store.Table<Text, FileServer> = store.Table(),
   removed_admins: store.Table<Text, RemovedAdmin> = store.Table(),  // by `unicode.name_key`
   pub readonly plans: store.Table<Text, Plan> = store.Table(),
+  // by user
+  pub readonly enrollments: store.Table<Text, Enrollment, store.InMemory, EnrollmentIndexes> =
+    store.Table(),
 }
 
 pub State is store.Tables
@@ -89,12 +100,18 @@ pub fn State.note_removed_admin(edit self, name: Str, now: Moment) {
   @removed_admins.put(unicode.name_key(name), RemovedAdmin { removed_at: now })
 }
 
-// Adds the user if they're new.
+// Gives the user limits of their own, which takes them off any plan.
 pub fn State.set_limits(edit self, edit tx: Tx, user: Name, limits: Limits) {
   claim @quotas.row(user)?.limits == some(limits) and @quotas.differs_only_at(old @quotas, user)
   claim identical(@figures, old @figures)
   claim if (old self).adds_up() { @adds_up() }
 
+  @enrollments.remove(user)
+  @apply_limits(edit tx, user, limits)
+}
+
+// Adds the user if they're new.
+fn State.apply_limits(edit self, edit tx: Tx, user: Str, limits: Limits) {
   if not @quotas.has(user) { @quotas.insert(user, Quota(limits)) }
   @update_quota(edit tx, user, limits, @quota_of(user).used_bytes)
 }
@@ -184,9 +201,19 @@ pub fn State.remove_user(edit self, user: Str) {
   claim if (old self).adds_up() { @adds_up() }
 
   // A new table has to be listed.
-  State { quotas: _, figures: _, accounts: _, servers: _, removed_admins: _, plans: _ } = self
+  State {
+    quotas: _,
+    figures: _,
+    accounts: _,
+    servers: _,
+    removed_admins: _,
+    plans: _,
+    enrollments: _,
+  } = self
+
   @quotas.remove(user)
   @accounts.remove(user)
+  @enrollments.remove(user)
   keys = @figures.keys_in(:under(user))
   for done, key in keys {
     invariant every other: Text {

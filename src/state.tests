@@ -52,7 +52,8 @@ fn Keys.allow(self, caller: Str, make_edit: fn(edit State)) -> Bool {
   for server in ["fs1", "fs2"] { before.servers.put(server, FileServer {}) }
   before.add_account("ann", "ann's id")
   before.note_removed_admin("kim", start)
-  before.plans.put("spare", Plan { limits })
+  for plan in ["student", "spare"] { before.plans.put(plan, Plan { limits }) }
+  before.enrollments.put("ann", Enrollment { plan: "student" })
 
   role = if caller == "admin" { admin_role } else { 0 }
   var after = copy before
@@ -82,6 +83,16 @@ test "only an admin changes a plan" {
     expect (caller == "admin") == keys.allow(caller, state => state.plans.put("new", roomier))
     expect (caller == "admin") == keys.allow(caller, state => state.plans.put("spare", roomier))
     expect (caller == "admin") == keys.allow(caller, state => state.plans.remove("spare"))
+  })
+}
+
+test "only an admin changes who is on a plan" {
+  with_keys(keys => {
+    caller = each("admin", "ann's id", "fs1", "")
+    expect (caller == "admin") == keys.allow(caller, state => state.enrollments.remove("ann"))
+    user = each("ann", "bo")
+    expect (caller == "admin")
+      == keys.allow(caller, state => state.enrollments.put(user, Enrollment { plan: "spare" }))
   })
 }
 

@@ -6,6 +6,7 @@ import server/members
 import server/saved_state
 import server/store
 import server/verbs { Verbs }
+import ./plans
 import ./quota { Limits, Standing }
 import ./state { database, Figure, Name, State }
 
@@ -14,7 +15,7 @@ pub fn add_routes(edit router: http.Router<Text>) {
   router.read("GET /users/:user", show)
 
   // allow(mass-assignment): an admin sets every field of Limits.
-  router.write("PUT /users/:user", set_limits)
+  router.write("PUT /users/:user", set_quota)
   router.write("DELETE /users/:user", remove)
 }
 
@@ -22,6 +23,7 @@ data FigureView { server: Text, used_bytes: Int, measured_at: Moment }
 
 pub data UserView {
   user: Text,
+  plan: Text?,
   limits: Limits,
   used_bytes: Int,
   may_write: Bool,
@@ -36,6 +38,7 @@ pub UserView is Json { writes_null = true }
 // Whether all of this is true of the user whom it names.
 pub spec fn UserView.is_right(self, state: State, now: Moment) -> Bool {
   state.quotas.row(@user) is some(quota)
+    and @plan == state.enrollments.row(@user)?.plan
     and @limits == quota.limits
     and @used_bytes == quota.used_bytes
     and @may_write == quota.may_write(now)
@@ -57,6 +60,7 @@ pub fn view(state: State, user: Str, now: Moment) -> UserView {
   quota = error.found(state.quotas.get(user))
   UserView {
     user,
+    plan: state.enrollments.get(user)?.plan,
     limits: quota.limits,
     used_bytes: quota.used_bytes,
     may_write: quota.may_write(now),
@@ -106,6 +110,24 @@ fn show(_: Staff<Text>, user: Name) -> UserView {
   view(database.state(), user, Clock.now())
 }
 
+data OnPlan is Json { plan: Text }
+
+// A body with both a plan and limits gets 400, since neither type has the other's fields.
+fn set_quota(
+  admin: Staff<Text>,
+  request: Request,
+  user: Name,
+  body: http.Later<json.Doc>,
+  on_plan: http.Later<OnPlan>,
+  limits: http.Later<Limits>,
+) -> Response {
+  if body.read().root().get("plan") is none {
+    set_limits(admin, request, user, limits.read())
+  } else {
+    enroll(admin, request, user, on_plan.read().plan)
+  }
+}
+
 fn set_limits(admin: Staff<Text>, request: Request, user: Name, limits: Limits) -> Response {
   database.write(request, admin, (state, tx) => {
     claim if succeeds { state.quotas.row(user)?.limits == some(limits) }
@@ -113,6 +135,15 @@ fn set_limits(admin: Staff<Text>, request: Request, user: Name, limits: Limits) 
 
     status: u16 = if state.quotas.has(user) { 200 } else { 201 }
     state.set_limits(edit tx, user, limits)
+    http.json_of(status, view(state, user, tx.now))
+  })
+}
+
+fn enroll(admin: Staff<Text>, request: Request, user: Name, plan: Str) -> Response {
+  database.write(request, admin, (state, tx) => {
+    plans.check_exists(state, plan)
+    status: u16 = if state.quotas.has(user) { 200 } else { 201 }
+    state.enroll(edit tx, user, plan)
     http.json_of(status, view(state, user, tx.now))
   })
 }
