@@ -201,3 +201,21 @@ test "a removed user leaves their plan" {
     expect admin.delete("/plans/student").status() == 204
   })
 }
+
+test "a plan's users are listed a page at a time" {
+  with_class((Class { admin, .. }) => {
+    _ = set_plan(admin, "students", 80, 100, 200)
+    _ = enroll(admin, "bea", "students")
+    listed = admin.get("/users?plan=student")
+    expect listed.int_at("users.size") == 3 and listed.json_at("next") == "null"
+    for at, user in ["ann", "bo", "cy"] { expect listed.text_at("users.{at}.user") == user }
+
+    first = admin.get("/users?plan=student&limit=2")
+    rest = admin.get("/users?plan=student&limit=2&from={first.text_at("next")}")
+    expect first.int_at("users.size") == 2 and rest.int_at("users.size") == 1
+    expect rest.text_at("users.0.user") == "cy" and rest.json_at("next") == "null"
+
+    expect admin.get("/users?plan=staff").body == `{"users":[],"next":null}`
+    for plan in ["nope", "", "no%20such"] { expect admin.get("/users?plan={plan}").status() == 404 }
+  })
+}

@@ -78,7 +78,10 @@ fn figure_views(figures: store.Table<(Text, Text), Figure>, user: Str) -> List<F
 }
 
 type PageSize = Int where 1 <= it <= 200
-data Wanted is http.Query { from: Text = "", limit: PageSize = 50 }
+data Wanted { from: Text = "", limit: PageSize = 50, plan: Text? = none }
+
+// An empty `plan` gets 404, so that a script with an unset variable isn't given every user.
+Wanted is http.Query { null_is_none = false }
 
 data UserPage { users: List<UserView>, next: Text? }
 UserPage is Json { writes_null = true }
@@ -92,7 +95,14 @@ fn list(_: Staff<Text>, request: Request, wanted: Wanted) -> UserPage {
       every shown in result.users { shown.is_right(state, now) }
     }
 
-    page = state.quotas.all().page(wanted.from, wanted.limit, (user, _) => user)
+    page = if wanted.plan is some(plan) {
+      plans.check_exists(state, plan)
+      on_plan = state.enrollments.all_with_key(it => it.plan, plan)
+      on_plan.page(wanted.from, wanted.limit, (user, _) => user)
+    } else {
+      state.quotas.all().page(wanted.from, wanted.limit, (user, _) => user)
+    }
+
     var users = List<UserView>()
     for user in page.items { users.push(view(state, user, now)) }
     UserPage { users, next: page.next }
