@@ -24,7 +24,7 @@ import ./users
 import ./warnings
 
 // These make the claims on the listed functions hold for every route, including later ones.
-claim never uses quota.Quota.updated except [state.State.update_quota]
+claim never uses quota.Quota.updated except [state.State.update_quota, quota.Quota.impact_of]
 claim never uses warnings.queue except [state.State.update_quota]
 claim never uses jobs.Queue.add except [warnings.queue, addresses.request_code]
 claim never uses jobs.Queue.remove_for except [addresses.confirm_address]

@@ -8,6 +8,7 @@ import ./state { database, Name, State }
 
 pub fn add_routes(edit router: http.Router<Text>) {
   router.read("GET /plans", list)
+  router.read("POST /plans/:plan/preview", preview)
   router.write("DELETE /plans/:plan", remove)
 
   // One plan may have every user.
@@ -38,6 +39,25 @@ fn set_limits(admin: Staff<Text>, request: Request, plan: Name, limits: Limits) 
     state.set_plan(edit tx, plan, limits)
     http.json_of(status, view(state, plan))
   })
+}
+
+data Preview is Json { users: Int, would_start_grace: Int, would_be_blocked: Int }
+
+fn preview(_: Staff<Text>, request: Request, plan: Name, limits: Limits) -> Preview {
+  now = Clock.now()
+  database.read(request, state => {
+    check_exists(state, plan)
+    preview_of(state, plan, limits, now)
+  })
+}
+
+fn preview_of(state: State, plan: Str, limits: Limits, now: Moment) -> Preview {
+  impacts = state.users_on(plan).map(user => state.quota_of(user).impact_of(limits, now))
+  Preview {
+    users: impacts.size,
+    would_start_grace: impacts.count(impact => impact.starts_grace),
+    would_be_blocked: impacts.count(impact => impact.blocks),
+  }
 }
 
 fn remove(admin: Staff<Text>, request: Request, plan: Name) -> Response {

@@ -1,6 +1,6 @@
 import tasks
 import server/scenarios {
-  Checkpoint, Reply, TestClient, anonymous, checkpoint, power_loss, start, wait,
+  Checkpoint, Reply, TestClient, anonymous, checkpoint, move_clock, power_loss, start, wait,
 }
 import ./lab { enroll, log_in, set_plan, with_server }
 
@@ -108,6 +108,7 @@ test "only an admin manages plans" {
     for (client, status) in [(ann, 403), (fs1, 401), (anonymous(), 401)] {
       expect client.get("/plans").status() == status
       expect set_plan(client, "student", 30, 50, 120).status() == status
+      expect client.post("/plans/student/preview", lab.limits_json(30, 50, 120)).status() == status
       expect client.delete("/plans/student").status() == status
     }
   })
@@ -217,5 +218,41 @@ test "a plan's users are listed a page at a time" {
 
     expect admin.get("/users?plan=staff").body == `{"users":[],"next":null}`
     for plan in ["nope", "", "no%20such"] { expect admin.get("/users?plan={plan}").status() == 404 }
+  })
+}
+
+// Returns the numbers of students, of those who'd start grace and of those who'd be blocked.
+fn Class.preview(self, limits: Str) -> (Int, Int, Int) {
+  reply = @admin.post("/plans/student/preview", limits)
+  (reply.int_at("users"), reply.int_at("would_start_grace"), reply.int_at("would_be_blocked"))
+}
+
+test "a preview counts who would start grace or be blocked, and changes nothing" {
+  with_class(class => {
+    views = ["/users", "/plans"].map(path => class.admin.get(path).body)
+    expect class.admin.post(
+      "/plans/student/preview",
+      lab.limits_json(30, 50, 120, grace: 7_200),
+    ).body == `{"users":3,"would_start_grace":1,"would_be_blocked":1}`
+    expect class.warning_counts() == [1, 0, 0, 0]
+    expect ["/users", "/plans"].map(path => class.admin.get(path).body) == views
+
+    expect class.admin.post("/plans/student/preview", lab.limits_json(50, 50, 120)).status() == 400
+    expect class.admin.post("/plans/nope/preview", lab.limits_json(30, 50, 120)).status() == 404
+  })
+}
+
+test "a preview counts a user in both, and not one who is blocked already" {
+  with_class(class => {
+    expect class.preview(lab.limits_json(10, 20, 90)) == (3, 2, 2)
+    expect class.preview(lab.limits_json(30, 50, 200, grace: 0)) == (3, 1, 1)
+    expect class.preview(lab.limits_json(30, 90, 90)) == (3, 0, 2)
+
+    move_clock(1h)
+    expect class.preview(lab.limits_json(30, 50, 120)) == (3, 1, 0)
+
+    // Ann may write again, but her deadline has passed, so a lower soft limit blocks her at once.
+    _ = lab.report(class.fs1, "ann", 95)
+    expect class.preview(lab.limits_json(80, 94, 200)) == (3, 0, 1)
   })
 }

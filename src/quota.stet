@@ -106,3 +106,14 @@ pub fn Quota.may_write(self, now: Moment) -> Bool {
     :grace_expired | :at_hard_limit => false
   }
 }
+
+pub data Impact { starts_grace: Bool, blocks: Bool }
+
+// Returns what new limits would do now. It keeps the new quota back, so that no caller can save it.
+pub fn Quota.impact_of(self, limits: Limits, now: Moment) -> Impact {
+  changed = @updated(limits, @used_bytes, now)
+  Impact {
+    starts_grace: changed.has_crossed_since(self),
+    blocks: @may_write(now) and not changed.may_write(now),
+  }
+}
