@@ -2,6 +2,7 @@
 part of state
 
 const max_plans = 100
+const default_key = "default"
 
 // This takes any text, even one that's too long to be a key.
 pub fn State.has_plan(self, text: Str) -> Bool { is_name(text) and @plans.has(text) }
@@ -28,7 +29,7 @@ pub fn State.set_plan(edit self, edit tx: Tx, plan: Name, limits: Limits) {
 
 // Returns false, and changes nothing, if the plan is in use.
 pub fn State.remove_plan(edit self, plan: Str) -> Bool {
-  if @count_users_on(plan) > 0 { return false }
+  if @count_users_on(plan) > 0 or @default_plan()?.plan == some(plan) { return false }
   @plans.remove(plan)
   true
 }
@@ -38,3 +39,12 @@ pub fn State.enroll(edit self, edit tx: Tx, user: Name, plan: Str) {
   @enrollments.put(user, Enrollment { plan })
   @apply_limits(edit tx, user, @limits_of_plan(plan))
 }
+
+pub fn State.default_plan(self) -> DefaultPlan? { @default_plans.get(default_key) }
+
+// The plan has to exist.
+pub fn State.set_default_plan(edit self, default: DefaultPlan) {
+  @default_plans.put(default_key, default)
+}
+
+pub fn State.clear_default_plan(edit self) { @default_plans.remove(default_key) }

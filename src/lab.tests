@@ -53,6 +53,10 @@ pub fn enroll(admin: TestClient, user: Str, plan: Str) -> Reply {
   admin.put("/users/{user}", json.object().put("plan", plan).finish())
 }
 
+pub fn set_default(admin: TestClient, plan: Str, except: [Text] = []) -> Reply {
+  admin.put("/default-plan", json.object().put("plan", plan).put("except", except).finish())
+}
+
 pub fn add_key(admin: TestClient, server: Str) -> Reply {
   admin.post("/servers/{server}/keys", `{"password":"root password"}`)
 }

@@ -13,6 +13,7 @@ import server/saved_state
 import ./accounts
 import ./addresses
 import ./admins
+import ./default_plan
 import ./mailer { Mailer }
 import ./plans
 import ./privacy
@@ -44,6 +45,7 @@ fn add_routes(edit router: http.Router<Text>, mailer: Mailer) {
   accounts.add_routes(edit router)
   addresses.add_routes(edit router, mailer)
   admins.add_routes(edit router)
+  default_plan.add_routes(edit router)
   plans.add_routes(edit router)
   reports.add_routes(edit router)
   servers.add_routes(edit router)

@@ -27,6 +27,7 @@ fn set_up_customer(name: Str) -> Customer {
   lab.give_address(user, "{name}@example.com")
   _ = lab.set_plan(admin, "standard", 80, 100, 200)
   _ = lab.enroll(admin, name, "standard")
+  _ = lab.set_default(admin, "standard", ["root"])
   for bytes in [150, 90] { _ = lab.report(server, name, bytes) }
   _ = lab.remove_admin(admin, "root password", "former-{name}")
   removal =
@@ -35,7 +36,10 @@ fn set_up_customer(name: Str) -> Customer {
   Customer {
     people: [user],
     staff: [admin, server],
-    staff_only: ["/admins/*", "/plans/*", "/users/*", "/servers/*", "/reports", "/decisions/*"],
+    staff_only: [
+      "/admins/*", "/plans/*", "/default-plan", "/users/*", "/servers/*", "/reports",
+      "/decisions/*",
+    ],
     refused: [(server, "/* except /reports /decisions/* /join /login /healthz")],
     leavers: [
       (spare, spare.new_request("POST", "/logout", "")),

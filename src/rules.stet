@@ -8,7 +8,17 @@ pub State is saved_state.Stored {
   // This runs after every change, whichever route made it. If a rule is broken, nothing is saved.
   fn rules(before: State, after: State, edit tx: Tx) {
     // A new table won't compile until it's listed here.
-    State { quotas, figures, accounts, servers, removed_admins, plans, enrollments } = after
+    State {
+      quotas,
+      figures,
+      accounts,
+      servers,
+      removed_admins,
+      plans,
+      enrollments,
+      default_plans,
+    } = after
+
     by_admin = tx.role >= admin_role
 
     limits_kept = quotas.all_changes(before.quotas, (_, was, now) => was?.limits == now?.limits)
@@ -16,7 +26,8 @@ pub State is saved_state.Stored {
     proved require kept_limits
 
     plans_kept = plans.all_changes(before.plans, (_, _, _) => by_admin)
-    kept_plans = tx.keeps_rule("only an admin changes a plan", plans_kept)
+      and default_plans.all_changes(before.default_plans, (_, _, _) => by_admin)
+    kept_plans = tx.keeps_rule("only an admin changes a plan or the default", plans_kept)
     proved require kept_plans
 
     enrollments_kept = enrollments.all_changes(before.enrollments, (_, _, _) => by_admin)

@@ -1,6 +1,7 @@
 // The stored data, and the changes that routes make to it.
 part enrollment, rules, validity
 
+import json { Json }
 import unicode
 import server/api_keys
 import server/saved_state { Tx }
@@ -45,6 +46,13 @@ pub EnrollmentIndexes is store.Indexes<Text, Enrollment> {
   fn add_keys(edit self, _user: Text, enrollment: Enrollment) { @plan.add(enrollment.plan) }
 }
 
+// These are any text, as the names in a report are.
+pub type Exceptions = List<Text> where it.size <= 1_000, "may have at most 1,000 names"
+
+// Reports add new users on `plan`, unless they're in `except`.
+pub data DefaultPlan { plan: Text, except: Exceptions = [] }
+pub DefaultPlan is Json
+
 data RemovedAdmin { removed_at: Moment }
 
 pub type State {
@@ -58,6 +66,8 @@ pub type State {
   // by user
   pub readonly enrollments: store.Table<Text, Enrollment, store.InMemory, EnrollmentIndexes> =
     store.Table(),
+  // This has at most one row. As a plain field, it would be copied by every change.
+  default_plans: store.Table<Text, DefaultPlan> = store.Table(),
 }
 
 pub State is store.Tables
@@ -209,6 +219,7 @@ pub fn State.remove_user(edit self, user: Str) {
     removed_admins: _,
     plans: _,
     enrollments: _,
+    default_plans: _,
   } = self
 
   @quotas.remove(user)

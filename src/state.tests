@@ -53,6 +53,7 @@ fn Keys.allow(self, caller: Str, make_edit: fn(edit State)) -> Bool {
   before.add_account("ann", "ann's id")
   before.note_removed_admin("kim", start)
   for plan in ["student", "spare"] { before.plans.put(plan, Plan { limits }) }
+  before.set_default_plan(DefaultPlan { plan: "student", except: ["root"] })
   before.enrollments.put("ann", Enrollment { plan: "student" })
 
   role = if caller == "admin" { admin_role } else { 0 }
@@ -83,6 +84,15 @@ test "only an admin changes a plan" {
     expect (caller == "admin") == keys.allow(caller, state => state.plans.put("new", roomier))
     expect (caller == "admin") == keys.allow(caller, state => state.plans.put("spare", roomier))
     expect (caller == "admin") == keys.allow(caller, state => state.plans.remove("spare"))
+  })
+}
+
+test "only an admin changes the default plan" {
+  with_keys(keys => {
+    caller = each("admin", "ann's id", "fs1", "")
+    default = each(DefaultPlan { plan: "student" }, DefaultPlan { plan: "spare", except: ["root"] })
+    expect (caller == "admin") == keys.allow(caller, state => state.set_default_plan(default))
+    expect (caller == "admin") == keys.allow(caller, state => state.clear_default_plan())
   })
 }
 
