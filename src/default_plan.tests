@@ -1,5 +1,6 @@
+import json
 import server/scenarios { TestClient, anonymous, kill, start }
-import ./lab { with_server }
+import ./lab { report, report_all, with_server }
 
 with scenarios
 
@@ -56,5 +57,102 @@ test "only an admin sees or changes the default" {
       expect lab.set_default(client, "student").status() == status
       expect client.delete("/default-plan").status() == status
     }
+  })
+}
+
+test "a report adds new names on the default plan, and their figures count at once" {
+  with_plan((admin, fs1) => {
+    _ = lab.set_limits(admin, "di", 70, 100, 200)
+    _ = lab.set_default(admin, "student", ["root"])
+    kill()
+    start([])
+
+    receipt = report_all(fs1, `{"eve":150,"root":500,"gone":0,"host$":5,"di":90}`)
+    expect receipt.json_at("added") == `["eve"]`
+    expect receipt.json_at("unknown") == `["root","gone","host$"]`
+    expect receipt.json_at("decisions.0") == `{"user":"eve","may_write":true,"standing":"in_grace"}`
+    expect report(fs1, "eve", 150).json_at("added") == "[]"
+
+    eve = lab.let_in(admin, "eve").get("/me")
+    expect eve.text_at("plan") == "student" and eve.int_at("used_bytes") == 150
+    expect eve.json_at("limits") == lab.limits_json(80, 100, 200)
+    di = admin.get("/users/di")
+    expect di.json_at("plan") == "null" and di.int_at("limits.rearm_bytes") == 70
+  })
+}
+
+test "names are added in byte order, and case matters in the exceptions" {
+  with_plan((admin, fs1) => {
+    _ = lab.set_default(admin, "student", ["root"])
+    receipt = report_all(fs1, `{"b":1,"root":1,"a9":1,"a10":1,"_":1,"Root":1,"...":1}`)
+    expect receipt.json_at("added") == `["...","Root","_","a10","a9","b"]`
+  })
+}
+
+test "a report adds no name that an admin couldn't" {
+  with_plan((admin, fs1) => {
+    _ = lab.set_default(admin, "student")
+    for name in ["", ".", "..", "a b", "a/b", "zoë", "x".repeat(65), "x".repeat(10_000)] {
+      expect report(fs1, name, 5).json_at("unknown") == "[{json.quote(name)}]"
+    }
+
+    expect admin.get("/users").int_at("users.size") == 0
+  })
+}
+
+test "a refused report adds nobody, and nor does asking for a decision" {
+  with_plan((admin, fs1) => {
+    _ = lab.set_default(admin, "student")
+    expect report(fs1, "fay", 5, lab.now() + 1h).status() == 400
+    expect report_all(fs1, `{"fay":5,"gus":-1}`).status() == 400
+    expect fs1.get("/decisions/fay").status() == 404
+    expect admin.get("/users").int_at("users.size") == 0
+  })
+}
+
+test "changing or clearing the default affects no existing user" {
+  with_plan((admin, fs1) => {
+    _ = lab.set_plan(admin, "staff", 800, 1_000, 2_000)
+    _ = lab.set_default(admin, "student")
+    _ = report(fs1, "eve", 150)
+    _ = lab.set_default(admin, "staff", each(["eve"], []))
+    expect report(fs1, "eve", 150).text_at("decisions.0.standing") == "in_grace"
+
+    _ = admin.delete("/default-plan")
+    expect report(fs1, "fay", 5).body
+      == `{"decisions":[],"added":[],"unknown":["fay"],"outdated":[]}`
+    expect admin.get("/users/eve").text_at("plan") == "student"
+  })
+}
+
+test "a removed user is added afresh" {
+  with_plan((admin, fs1) => {
+    ann = lab.add_user(admin, "ann")
+    lab.give_address(ann, "ann@example.com")
+    _ = lab.set_default(admin, "student")
+    _ = report(fs1, "ann", 150)
+    _ = admin.delete("/users/ann")
+
+    expect report(fs1, "ann", 90).json_at("added") == `["ann"]`
+    again = admin.get("/users/ann")
+    expect again.json_at("grace_deadline") == "null" and again.json_at("address") == "null"
+    expect ann.get("/me").status() == 401
+  })
+}
+
+test "if only some new names fit, the first are added, and the rest of the report is taken" {
+  set_time_limit(2m)
+  with_plan((admin, fs1) => {
+    _ = lab.set_default(admin, "student")
+    _ = lab.enroll(admin, "ann", "student")
+    others = Map.of(List.filled_by(9_998, i => "user{i}"), name => (copy name, 1))
+    expect report_all(fs1, json.encode(others)).int_at("added.size") == 9_998
+
+    receipt = report_all(fs1, `{"zed":5,"yan":5,"ann":7}`)
+    expect receipt.status() == 200
+    expect receipt.json_at("added") == `["yan"]` and receipt.json_at("unknown") == `["zed"]`
+    expect admin.get("/users/ann").int_at("used_bytes") == 7
+    expect report(fs1, "zed", 5).json_at("unknown") == `["zed"]`
+    expect lab.enroll(admin, "zed", "student").status() == 409
   })
 }

@@ -42,6 +42,7 @@ data Report is Json { measured_at: Moment, used_bytes: Map<Text, ByteCount> }
 
 data Receipt is Json {
   decisions: List<Decision> = [],
+  added: List<Text> = [],     // whom this report put on the default plan
   unknown: List<Text> = [],   // who has no quota
   outdated: List<Text> = [],  // whose figure was ignored, because this server has sent a newer one
 }
@@ -54,19 +55,26 @@ fn take_report(caller: SignedIn<Text>, request: Request, sent: Report) -> Respon
         and State.record_report(_, _, team, sent.measured_at, sent.used_bytes) returned _
     }
 
-    claim every receipt_for(_, _, _, at) returned _ { at == tx.now }
+    claim every receipt_for(_, _, _, _, at) returned _ { at == tx.now }
 
     server = api_keys.team_of(tx.members, caller) else fail error.forbidden()
     if sent.measured_at > tx.now + max_clock_lead {
       fail error.bad_request("measured_at is in the future.", code: "clock_ahead")
     }
 
+    added = state.add_newcomers(edit tx, sent.used_bytes)
     outdated = state.record_report(edit tx, server, sent.measured_at, sent.used_bytes)
-    http.json_of(200, receipt_for(state, sent, outdated, tx.now))
+    http.json_of(200, receipt_for(state, sent, added, outdated, tx.now))
   })
 }
 
-fn receipt_for(state: State, sent: Report, outdated: List<Text>, now: Moment) -> Receipt {
+fn receipt_for(
+  state: State,
+  sent: Report,
+  added: List<Text>,
+  outdated: List<Text>,
+  now: Moment,
+) -> Receipt {
   claim every made in result.decisions { made.is_right(state, now) }
   claim every user, _ in sent.used_bytes {
     if state.has_user(user) {
@@ -76,7 +84,7 @@ fn receipt_for(state: State, sent: Report, outdated: List<Text>, now: Moment) ->
     }
   }
 
-  var receipt = Receipt { outdated }
+  var receipt = Receipt { added, outdated }
   for user, _ in sent.used_bytes {
     if state.has_user(user) {
       receipt.decisions.push(decision(user, state.quota_of(user), now))

@@ -96,13 +96,36 @@ test "only an admin changes the default plan" {
   })
 }
 
-test "only an admin changes who is on a plan" {
+test "only an admin changes a user's plan" {
   with_keys(keys => {
     caller = each("admin", "ann's id", "fs1", "")
     expect (caller == "admin") == keys.allow(caller, state => state.enrollments.remove("ann"))
     user = each("ann", "bo")
     expect (caller == "admin")
       == keys.allow(caller, state => state.enrollments.put(user, Enrollment { plan: "spare" }))
+  })
+}
+
+// Adds Cy, with whatever plan and limits are given.
+fn add_cy(edit state: State, plan: Text?, given: Limits = limits) {
+  state.quotas.put("cy", Quota(given))
+  if plan is some(name) { state.enrollments.put("cy", Enrollment { plan: name }) }
+}
+
+test "only an admin or a file server adds a user, and a file server only on the default plan" {
+  with_keys(keys => {
+    caller = each("admin", "ann's id", "fs1", "key:unknown", "")
+    expect (caller == "admin" or caller == "fs1")
+      == keys.allow(caller, state => add_cy(edit state, "student"))
+    expect (caller == "admin") == keys.allow(caller, state => add_cy(edit state, "spare"))
+    expect (caller == "admin") == keys.allow(caller, state => add_cy(edit state, none))
+    expect not keys.allow("fs1", state => {
+      add_cy(edit state, "student", Limits { ..limits, hard_bytes: 300 })
+    })
+
+    expect not keys.allow("fs1", state => state.enrollments.put("cy", Enrollment {
+      plan: "student",
+    }))
   })
 }
 
