@@ -5,6 +5,7 @@ import ./lab { with_server }
 
 // One name begins with the other, which a lookup by prefix would confuse.
 type User = ann | anna
+type Plan = lab | labs
 type Server = fs1 | fs2
 
 // With these, sums land on each limit and on both sides of it.
@@ -26,7 +27,14 @@ type Step =
   | report_old(Server, User, Few, Age)
   | set_limits(User, Few)
   | pass_time
+  | manage(PlanStep)
   | upset(Upset)
+
+type PlanStep =
+  | set_plan(Plan, Few)
+  | enroll(User, Plan)
+  | remove_plan(Plan)
+  | set_default(Plan?, User?)  // with the one name in `except`, if any
 
 type Upset =
   | remove_user(User)
@@ -40,6 +48,7 @@ data Figure { bytes: Int, measured: Int }
 // The model is written from SPEC.md and NOTES.md, and shares nothing with the server.
 type Person {
   levels: Levels,
+  plan: Plan? = none,
   figures: Map<Server, Figure> = Map(),
   address: Text? = none,
   crossed_at: Int? = none,  // in minutes, if they haven't been below the rearm level since
@@ -53,8 +62,15 @@ fn Person.standing(self, minute: Int) -> Text {
   if @crossed_at is some(crossed) and minute < crossed + 60 { "in_grace" } else { "grace_expired" }
 }
 
+fn Person.may_write(self, minute: Int) -> Bool {
+  @standing(minute) == "within_quota" or @standing(minute) == "in_grace"
+}
+
 type Model {
   people: Map<User, Person> = Map(),
+  plans: Map<Plan, Levels> = Map(),
+  default: Plan? = none,
+  left_out: User? = none,
   minute: Int = 0,
   warnings: List<(User, Text)> = [],  // whom each was about, and where it went
 }
@@ -65,6 +81,18 @@ fn Model.report(edit self, server: Server, user: User, figure: Figure) -> Bool {
   if person.figures.get(server) is some(known) and figure.measured < known.measured { return false }
   person.figures[server] = figure
   true
+}
+
+// Returns whether a report of that figure adds the user.
+fn Model.admit(edit self, user: User, bytes: Int) -> Bool {
+  plan = @default else return false
+  if @people.has(user) or @left_out == some(user) or bytes == 0 { return false }
+  @people[user] = Person { levels: @plans[plan], plan }
+  true
+}
+
+fn Model.users_on(self, plan: Plan) -> List<User> {
+  User.all.filter(user => @people.get(user)?.plan == some(plan))
 }
 
 fn Model.settle(edit self) {
@@ -100,6 +128,10 @@ fn Trial.take_step(edit self, step: Step) {
       move_clock(40m)
       @model.minute += 40
     }
+    :manage(:set_plan(plan, choice)) => @set_plan(plan, levels[choice])
+    :manage(:enroll(user, plan)) => @enroll(user, plan)
+    :manage(:remove_plan(plan)) => @remove_plan(plan)
+    :manage(:set_default(plan, left_out)) => @set_default(plan, left_out)
     :upset(:remove_user(user)) => @remove_user(user)
     :upset(:replace_server(server)) => @replace_server(server)
     :upset(:toggle_address(user)) => @toggle_address(user)
@@ -115,9 +147,10 @@ fn Trial.take_step(edit self, step: Step) {
 
 fn Trial.report(edit self, server: Server, figures: [(User, Int)], age: Int = 0) {
   measured = @step_count - age
-  var used_bytes = json.object(), outdated = List<Text>()
+  var used_bytes = json.object(), added = List<Text>(), outdated = List<Text>()
   for (user, bytes) in figures {
     used_bytes = used_bytes.put(user.name, bytes)
+    if @model.admit(user, bytes) { added.push(user.name) }
     if not @model.report(server, user, Figure { bytes, measured }) { outdated.push(user.name) }
   }
 
@@ -128,6 +161,7 @@ fn Trial.report(edit self, server: Server, figures: [(User, Int)], age: Int = 0)
   users = figures.map(((user, _)) => user)
   unknown = users.filter(user => not @model.people.has(user))
   expect receipt.json_at("unknown") == json.encode(unknown.map(user => copy user.name))
+  expect receipt.json_at("added") == json.encode(added)
   expect receipt.json_at("outdated") == json.encode(outdated)
   @check_decisions(receipt, users)
 }
@@ -135,7 +169,72 @@ fn Trial.report(edit self, server: Server, figures: [(User, Int)], age: Int = 0)
 fn Trial.set_limits(edit self, user: User, new: Levels) {
   reply = lab.set_limits(@admin, user.name, new.rearm, new.soft, new.hard)
   expect reply.status() == if @model.people.has(user) { 200 } else { 201 }
-  @model.people.get_or_insert(user, Person { levels: new }).levels = new
+  edit person = @model.people.get_or_insert(user, Person { levels: new })
+  person.levels = new
+  person.plan = none
+}
+
+// Previews the change first, and compares that with what the change then does to the model.
+fn Trial.set_plan(edit self, plan: Plan, new: Levels) {
+  earlier = copy @model
+  body = lab.limits_json(new.rearm, new.soft, new.hard)
+  preview = @admin.post("/plans/{plan.name}/preview", body)
+  reply = @admin.put("/plans/{plan.name}", body)
+
+  users = @model.users_on(plan)
+  @model.plans[plan] = new
+  for user in users { @model.people[user].levels = new }
+  @model.settle()
+
+  expect reply.int_at("users") == users.size
+  if not earlier.plans.has(plan) {
+    expect preview.status() == 404 and reply.status() == 201
+    return
+  }
+
+  changes = users.map(user => (copy earlier.people[user], copy @model.people[user]))
+  expect reply.status() == 200 and preview.int_at("users") == users.size
+  expect preview.int_at("would_start_grace")
+    == changes.count(((was, now)) => was.crossed_at is none and now.crossed_at is not none)
+  expect preview.int_at("would_be_blocked") == changes.count(
+    ((was, now)) => was.may_write(@model.minute) and not now.may_write(@model.minute)
+  )
+}
+
+fn Trial.enroll(edit self, user: User, plan: Plan) {
+  reply = lab.enroll(@admin, user.name, plan.name)
+  new = @model.plans.get(plan) else {
+    expect reply.status() == 404
+    return
+  }
+
+  expect reply.status() == if @model.people.has(user) { 200 } else { 201 }
+  edit person = @model.people.get_or_insert(user, Person { levels: new })
+  person.levels = new
+  person.plan = plan
+}
+
+fn Trial.remove_plan(edit self, plan: Plan) {
+  status = @admin.delete("/plans/{plan.name}").status()
+  if @model.default == some(plan) or not @model.users_on(plan).is_empty() {
+    expect status == 409
+  } else {
+    expect status == if @model.plans.swap_remove(plan) is none { 404 } else { 204 }
+  }
+}
+
+fn Trial.set_default(edit self, default: Plan?, left_out: User?) {
+  if default is some(plan) {
+    except: List<Text> = if left_out is some(user) { [user.name] } else { [] }
+    status = lab.set_default(@admin, plan.name, except).status()
+    expect status == if @model.plans.has(plan) { 200 } else { 404 }
+    if status == 404 { return }
+  } else {
+    expect @admin.delete("/default-plan").status() == 204
+  }
+
+  @model.default = default
+  @model.left_out = left_out
 }
 
 fn Trial.remove_user(edit self, user: User) {
@@ -195,7 +294,7 @@ fn Trial.check_decisions(self, reply: Reply, users: [User]) {
 
 fn Trial.check_standing(self, reply: Reply, path: Str, user: User) {
   standing = @model.people[user].standing(@model.minute)
-  may_write = standing == "within_quota" or standing == "in_grace"
+  may_write = @model.people[user].may_write(@model.minute)
   expect reply.text_at("{path}user") == user.name and reply.text_at("{path}standing") == standing
   expect reply.json_at("{path}may_write") == "{may_write}"
 }
@@ -209,6 +308,9 @@ fn Trial.check_user(self, user: User) {
   }
 
   for reply in [view, decision] { @check_standing(reply, "", user) }
+  Levels { rearm, soft, hard } = person.levels
+  expect view.json_at("limits") == lab.limits_json(rearm, soft, hard)
+  expect view.json_at("plan") == (person.plan.map(plan => json.quote(plan.name)) else "null")
   expect view.int_at("used_bytes") == person.used()
   expect view.int_at("servers.size") == person.figures.size
   expect (view.json_at("grace_deadline") == "null") == (person.crossed_at is none)
@@ -216,7 +318,7 @@ fn Trial.check_user(self, user: User) {
   if @logins.get(user) is some(login) { expect login.get("/me").body == view.body }
 }
 
-test "decisions, views and mail agree with a plain model" (steps: [Step; 40]) with scenarios {
+test "decisions, views and mail agree with a plain model" (steps: [Step; 48]) with scenarios {
   set_time_limit(5m)
   with_server(() => {
     var trial = Trial { admin: lab.log_in("root"), began: lab.now() }
@@ -228,6 +330,10 @@ test "decisions, views and mail agree with a plain model" (steps: [Step; 40]) wi
       trial.set_limits(user, levels[0])
       trial.toggle_address(user)
     }
+
+    for plan in Plan.all { trial.set_plan(plan, levels[0]) }
+    trial.enroll(:anna, :lab)
+    trial.set_default(:lab, none)
 
     since = checkpoint()
     for step in steps {
