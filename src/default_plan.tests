@@ -1,4 +1,5 @@
 import json
+import tasks
 import server/scenarios { TestClient, anonymous, kill, start }
 import ./lab { report, report_all, with_server }
 
@@ -154,5 +155,15 @@ test "if only some new names fit, the first are added, and the rest of the repor
     expect admin.get("/users/ann").int_at("used_bytes") == 7
     expect report(fs1, "zed", 5).json_at("unknown") == `["zed"]`
     expect lab.enroll(admin, "zed", "student").status() == 409
+  })
+}
+
+test "servers that report a new name at the same time add it once, and are both counted" {
+  with_plan((admin, fs1) => {
+    servers = [fs1, lab.add_server(admin, "fs2")]
+    _ = lab.set_default(admin, "student")
+    receipts = simulate(only: [], () => tasks.map(servers, server => report(server, "eve", 60)))
+    expect receipts.map(receipt => receipt.int_at("added.size")).sorted() == [0, 1]
+    expect admin.get("/users/eve").int_at("used_bytes") == 120
   })
 }

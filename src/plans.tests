@@ -256,3 +256,60 @@ test "a preview counts a user in both, and not one who is blocked already" {
     expect class.preview(lab.limits_json(80, 94, 200)) == (3, 0, 1)
   })
 }
+
+test "whatever fails, a change to a plan reaches all of its users or none" {
+  set_time_limit(2m)
+  with_class(class => {
+    expect class.warning_counts() == [1, 0, 0, 0]
+    reply = simulate(() => class.tighten())
+    power_loss()
+    start([])
+
+    soft = class.admin.get("/plans").json_at("plans.1.limits.soft_bytes")
+    expect soft == "50" or (soft == "100" and reply.end is not :status(200))
+    expect class.fields("limits.soft_bytes") == [soft, soft, soft, "100"]
+    expect (class.fields("grace_deadline")[1] == "null") == (soft == "100")
+    wait(20m, jumps: 10)
+    expect class.since.outgoing_calls("MAIL bo@example.com").is_empty() == (soft == "100")
+  })
+}
+
+test "users who join or leave a plan as it changes end with the right limits" {
+  with_class(class => {
+    _ = lab.set_default(class.admin, "student")
+    _ = simulate(
+      only: [],
+      () => tasks.all(
+        () => class.tighten(),
+        () => enroll(class.admin, "di", "student"),
+        () => lab.set_limits(class.admin, "cy", 60, 70, 200),
+        () => lab.report(class.fs1, "eve", 60),
+      ),
+    )
+
+    expect class.fields("limits.soft_bytes") == ["50", "50", "70", "50"]
+    expect class.warning_counts() == [1, 1, 0, 1]
+    expect lab.standing(class.fs1, "eve") == "in_grace"
+  })
+}
+
+test "a plan isn't deleted from under a user or the default" {
+  with_server(() => {
+    admin = log_in("root")
+    _ = set_plan(admin, "student", 80, 100, 200)
+    path = each("/users/ann", "/default-plan")
+    (used, deleted) = simulate(
+      only: [],
+      () => tasks.all(
+        () => admin.put(path, `{"plan":"student"}`),
+        () => admin.delete("/plans/student"),
+      ),
+    )
+
+    if plan_names(admin).is_empty() {
+      expect deleted.status() == 204 and used.status() == 404 and admin.get(path).status() == 404
+    } else {
+      expect deleted.status() == 409 and admin.get(path).text_at("plan") == "student"
+    }
+  })
+}

@@ -36,3 +36,16 @@ test "a user learns nothing of another's usage or limits" {
     })
   })
 }
+
+test "a user doesn't learn who else is on their plan" {
+  set_time_limit(5m)
+  two_worlds.run(with_server, worlds => {
+    admin = lab.log_in("root")
+    (anna, ann) = (lab.add_user(admin, "anna"), lab.add_user(admin, "ann"))
+    _ = lab.set_plan(admin, "student", 30, 50, 120)
+    _ = lab.enroll(admin, "ann", "student")
+    _ = worlds.secretly(owner: anna, outsiders: [ann, anonymous()], () => {
+      lab.enroll(admin, "anna", "student")
+    })
+  })
+}
