@@ -21,9 +21,16 @@ pub State is saved_state.Stored {
 
     by_admin = tx.role >= admin_role
 
-    limits_kept =
-      quotas.all_changes(before.quotas, (_, was, now) => was is none or was?.limits == now?.limits)
-    kept_limits = tx.keeps_rule("only an admin changes limits", by_admin or limits_kept)
+    limits_kept = by_admin or quotas.all_changes(before.quotas, (user, was, now) => {
+      if was is some(earlier) { return now?.limits == some(earlier.limits) }
+      plan = before.default_plan_name() else return false
+      enrollments.get(user)?.plan == some(plan) and now?.limits == before.plans.get(plan)?.limits
+    })
+
+    kept_limits = tx.keeps_rule(
+      "only an admin changes limits, or adds a user off the default plan",
+      limits_kept,
+    )
     proved require kept_limits
 
     plans_kept = plans.all_changes(before.plans, (_, _, _) => by_admin)
@@ -37,17 +44,6 @@ pub State is saved_state.Stored {
 
     kept_enrollments = tx.keeps_rule("only an admin changes a user's plan", enrollments_kept)
     proved require kept_enrollments
-
-    on_default = quotas.all_changes(before.quotas, (user, was, now) => {
-      by_admin
-        or was is not none
-        or (before.default_plan_name() is some(plan)
-          and enrollments.get(user)?.plan == some(plan)
-          and now?.limits == before.plans.get(plan)?.limits)
-    })
-
-    kept_default = tx.keeps_rule("only an admin adds a user off the default plan", on_default)
-    proved require kept_default
 
     // Otherwise someone could take over a user's account, and then change their address.
     owners_kept = accounts.all_changes(before.accounts, (_, was, now) => {
@@ -89,8 +85,9 @@ pub State is saved_state.Stored {
 
     tx.guard_rule("only a file server's own key reports its figures", reported)
 
-    may_add = by_admin or reporter is not none
-    added_fairly = quotas.all_changes(before.quotas, (_, was, _) => may_add or was is not none)
+    added_fairly = by_admin
+      or reporter is not none
+      or quotas.all_changes(before.quotas, (_, was, _) => was is not none)
     tx.guard_rule("only an admin or a file server adds a user", added_fairly)
 
     adds_up = usage_follows_figures(before, after)
