@@ -13,6 +13,10 @@ pub fn State.limits_of_plan(self, plan: Str) -> Limits {
 }
 
 pub fn State.users_on(self, plan: Str) -> List<Text> {
+  claim every user: Text {
+    result.has(user) == (@enrollments.row(user)?.plan == some(plan))
+  }
+
   @enrollments.all_with_key(it => it.plan, plan).keys()
 }
 
@@ -21,10 +25,36 @@ pub fn State.count_users_on(self, plan: Str) -> Int { @enrollments.count_by(it =
 // Adds the plan if it's new. Its users get the limits in the same change, so a crash can't part
 // them.
 pub fn State.set_plan(edit self, edit tx: Tx, plan: Name, limits: Limits) {
+  claim @plans.row(plan)?.limits == some(limits) and @plans.differs_only_at(old @plans, plan)
+  claim every user: Text {
+    @quotas.row(user) == (old self).quota_after_plan(user, plan, limits, tx.now)
+  }
+
+  claim if (old self).adds_up() { @adds_up() }
+
   @plans.put(plan, Plan { limits })
-  for user in @users_on(plan) {
+  users = @users_on(plan)
+  for done, user in users {
+    invariant every other: Text {
+      @quotas.row(other)
+        == if users[..done].has(other) {
+          (old self).quota_after_plan(other, plan, limits, tx.now)
+        } else {
+          (old @quotas).row(other)
+        }
+    }
+
+    invariant if (old self).adds_up() { @adds_up() }
+
     @update_quota(edit tx, user, limits, @quota_of(user).used_bytes)
   }
+}
+
+// A plan's new limits act on each of its users as their own would, and on nobody else.
+spec fn State.quota_after_plan(self, user: Str, plan: Str, limits: Limits, now: Moment) -> Quota? {
+  quota = try @quotas.row(user)
+  if @enrollments.row(user)?.plan != some(plan) { return quota }
+  quota.updated(limits, quota.used_bytes, now)
 }
 
 // Returns false, and changes nothing, if the plan is in use.
@@ -56,13 +86,60 @@ pub fn State.clear_default_plan(edit self) { @default_plans.remove(default_key) 
 
 // Puts a report's new names on the default plan, if there is one, and returns them in order.
 pub fn State.add_newcomers(edit self, edit tx: Tx, used_bytes: Map<Text, ByteCount>) -> List<Text> {
+  claim if @default_plans.row(default_key) is some(default) {
+    result == (old self).newcomers(used_bytes, default.except)
+  } else {
+    result.is_empty()
+  }
+
+  claim every user: Text {
+    if result.has(user) {
+      (old @quotas).row(user) is none
+        and @default_plans.row(default_key) is some(default)
+        and @enrollments.row(user)?.plan == some(default.plan)
+        and @plans.row(default.plan) is some(plan)
+        and @quotas.row(user) == some(Quota(plan.limits))
+    } else {
+      @quotas.row(user) == (old @quotas).row(user)
+        and @enrollments.row(user) == (old @enrollments).row(user)
+    }
+  }
+
+  claim if (old self).adds_up() { @adds_up() }
+
   default = @default_plan() else return []
   newcomers = @newcomers(used_bytes, default.except)
-  for user in newcomers { @enroll(edit tx, user, default.plan) }
+  for done, user in newcomers {
+    invariant every other: Text {
+      if newcomers[..done].has(other) {
+        @enrollments.row(other)?.plan == some(default.plan)
+          and @plans.row(default.plan) is some(plan)
+          and @quotas.row(other) == some(Quota(plan.limits))
+      } else {
+        @quotas.row(other) == (old @quotas).row(other)
+          and @enrollments.row(other) == (old @enrollments).row(other)
+      }
+    }
+
+    invariant if (old self).adds_up() { @adds_up() }
+
+    @enroll(edit tx, user, default.plan)
+  }
+
   newcomers
 }
 
 fn State.newcomers(self, used_bytes: Map<Text, ByteCount>, except: [Text]) -> List<Text> {
+  claim every name in result { @may_be_added(name, used_bytes, except) }
+  claim result.is_sorted() and @quotas.size() + result.size <= max_users
+
+  // A name is left out only for want of room, and never in favor of a later one.
+  claim every name: Text {
+    if @may_be_added(name, used_bytes, except) and not result.has(name) {
+      @quotas.size() + result.size == max_users and every added in result { added <= name }
+    }
+  }
+
   left_out = Set.of(except)
   var names = List<Text>()
   for name, bytes in used_bytes {
@@ -75,4 +152,16 @@ fn State.newcomers(self, used_bytes: Map<Text, ByteCount>, except: [Text]) -> Li
   names.sort()
   names.truncate(max_users - @quotas.size())
   names
+}
+
+spec fn State.may_be_added(
+  self,
+  name: Str,
+  used_bytes: Map<Text, ByteCount>,
+  except: [Text],
+) -> Bool {
+  (used_bytes.get(name) else 0) != 0
+    and @quotas.row(name) is none
+    and is_name(name)
+    and every left_out in except { left_out != name }
 }

@@ -35,6 +35,8 @@ fn list(_: Staff<Text>, request: Request) -> PlanList {
 
 fn set_limits(admin: Staff<Text>, request: Request, plan: Name, limits: Limits) -> Response {
   database.write(request, admin, (state, tx) => {
+    claim if succeeds { State.set_plan(_, _, plan, limits) returned _ }
+
     status: u16 = if state.has_plan(plan) { 200 } else { 201 }
     state.set_plan(edit tx, plan, limits)
     http.json_of(status, view(state, plan))
@@ -44,6 +46,10 @@ fn set_limits(admin: Staff<Text>, request: Request, plan: Name, limits: Limits) 
 data Preview is Json { users: Int, would_start_grace: Int, would_be_blocked: Int }
 
 fn preview(_: Staff<Text>, request: Request, plan: Name, limits: Limits) -> Preview {
+  claim before preview_of(_, previewed, tried, at) {
+    previewed == plan and tried == limits and last Clock.now returned at
+  }
+
   now = Clock.now()
   database.read(request, state => {
     check_exists(state, plan)
@@ -52,6 +58,15 @@ fn preview(_: Staff<Text>, request: Request, plan: Name, limits: Limits) -> Prev
 }
 
 fn preview_of(state: State, plan: Str, limits: Limits, now: Moment) -> Preview {
+  spec users = state.users_on(plan)
+  claim result.users == users.size
+  claim result.would_start_grace == users.count(
+    user => state.quotas.row(user) is some(quota) and quota.impact_of(limits, now).starts_grace
+  )
+  claim result.would_be_blocked == users.count(
+    user => state.quotas.row(user) is some(quota) and quota.impact_of(limits, now).blocks
+  )
+
   impacts = state.users_on(plan).map(user => state.quota_of(user).impact_of(limits, now))
   Preview {
     users: impacts.size,

@@ -73,3 +73,24 @@ pub proof fn rearming_starts_afresh(quota: Quota, low: Reading, high: Reading, n
   claim crossed.has_crossed_since(rearmed)
   claim crossed.may_write(now) == (now < high.at + Duration.from_seconds(high.limits.grace_seconds))
 }
+
+// Being moved to other limits and back, as by a slip with a plan, costs a user who is in grace
+// nothing, and wins them nothing, unless those limits rearm them.
+pub proof fn undoing_a_change_restores(quota: Quota, other: Limits, at: Moment, later: Moment) {
+  require quota.grace_deadline is not none and quota.used_bytes >= other.rearm_bytes
+
+  spec moved = quota.updated(other, quota.used_bytes, at)
+  spec restored = moved.updated(quota.limits, quota.used_bytes, later)
+  claim restored == quota
+  claim not moved.has_crossed_since(quota) and not restored.has_crossed_since(moved)
+}
+
+// Raising limits never blocks anyone, or starts their grace.
+pub proof fn raising_limits_harms_nobody(quota: Quota, raised: Limits, now: Moment) {
+  require raised.soft_bytes >= quota.limits.soft_bytes
+  require raised.hard_bytes >= quota.limits.hard_bytes
+
+  spec changed = quota.updated(raised, quota.used_bytes, now)
+  claim not changed.has_crossed_since(quota)
+  claim if quota.may_write(now) { changed.may_write(now) }
+}

@@ -111,6 +111,13 @@ pub data Impact { starts_grace: Bool, blocks: Bool }
 
 // Returns what new limits would do now. It keeps the new quota back, so that no caller can save it.
 pub fn Quota.impact_of(self, limits: Limits, now: Moment) -> Impact {
+  spec is_over_soft = @used_bytes > limits.soft_bytes
+  spec deadline = @grace_deadline else (now + Duration.from_seconds(limits.grace_seconds))
+  claim result.starts_grace == (is_over_soft and @grace_deadline is none)
+  claim result.blocks
+    == (@may_write(now)
+      and (@used_bytes >= limits.hard_bytes or (is_over_soft and now >= deadline)))
+
   changed = @updated(limits, @used_bytes, now)
   Impact {
     starts_grace: changed.has_crossed_since(self),

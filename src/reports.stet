@@ -56,6 +56,9 @@ fn take_report(caller: SignedIn<Text>, request: Request, sent: Report) -> Respon
     }
 
     claim every receipt_for(_, _, _, _, at) returned _ { at == tx.now }
+    claim before receipt_for(_, _, listed, _, _) {
+      State.add_newcomers(_, _, sent.used_bytes) returned listed
+    }
 
     server = api_keys.team_of(tx.members, caller) else fail error.forbidden()
     if sent.measured_at > tx.now + max_clock_lead {
@@ -75,6 +78,7 @@ fn receipt_for(
   outdated: List<Text>,
   now: Moment,
 ) -> Receipt {
+  claim result.added == added
   claim every made in result.decisions { made.is_right(state, now) }
   claim every user, _ in sent.used_bytes {
     if state.has_user(user) {

@@ -132,6 +132,7 @@ pub State is saved_state.Stored {
     if not tx.skips_proof {
       proved require if before.adds_up() { after.adds_up() }
       proved require if before.has_no_orphans() { after.has_no_orphans() }
+      proved require if before.follows_plans() { after.follows_plans() }
     }
   }
 }

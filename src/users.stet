@@ -141,6 +141,7 @@ fn set_quota(
 fn set_limits(admin: Staff<Text>, request: Request, user: Name, limits: Limits) -> Response {
   database.write(request, admin, (state, tx) => {
     claim if succeeds { state.quotas.row(user)?.limits == some(limits) }
+    claim if succeeds { state.enrollments.row(user) is none }
     claim every view(_, shown, at) returned _ { shown == user and at == tx.now }
 
     status: u16 = if state.quotas.has(user) { 200 } else { 201 }
@@ -151,6 +152,10 @@ fn set_limits(admin: Staff<Text>, request: Request, user: Name, limits: Limits) 
 
 fn enroll(admin: Staff<Text>, request: Request, user: Name, plan: Str) -> Response {
   database.write(request, admin, (state, tx) => {
+    claim if succeeds { state.enrollments.row(user)?.plan == some(plan) }
+    claim state.quotas.differs_only_at((old state).quotas, user)
+    claim every view(_, shown, at) returned _ { shown == user and at == tx.now }
+
     plans.check_exists(state, plan)
     status: u16 = if state.quotas.has(user) { 200 } else { 201 }
     state.enroll(edit tx, user, plan)

@@ -25,4 +25,16 @@ spec fn State.has_no_orphans(self) -> Bool {
     }
 }
 
-pub proof fn new_state_is_valid() { claim State {}.adds_up() and State {}.has_no_orphans() }
+// A user on a plan has exactly its limits, and a plan that's in use exists.
+spec fn State.follows_plans(self) -> Bool {
+  (every user: Text {
+    if @enrollments.row(user) is some(enrollment) {
+      @plans.row(enrollment.plan) is some(plan) and @quotas.row(user)?.limits == some(plan.limits)
+    }
+  })
+    and if @default_plans.row(default_key) is some(default) { @plans.row(default.plan) is not none }
+}
+
+pub proof fn new_state_is_valid() {
+  claim State {}.adds_up() and State {}.has_no_orphans() and State {}.follows_plans()
+}
