@@ -36,6 +36,11 @@ fn list(_: Staff<Text>, request: Request) -> PlanList {
 fn set_limits(admin: Staff<Text>, request: Request, plan: Name, limits: Limits) -> Response {
   database.write(request, admin, (state, tx) => {
     claim if succeeds { State.set_plan(_, _, plan, limits) returned _ }
+    claim every user: Text {
+      if (old state).enrollments.row(user)?.plan != some(plan) {
+        state.quotas.row(user) == (old state).quotas.row(user)
+      }
+    }
 
     status: u16 = if state.has_plan(plan) { 200 } else { 201 }
     state.set_plan(edit tx, plan, limits)

@@ -55,6 +55,14 @@ fn take_report(caller: SignedIn<Text>, request: Request, sent: Report) -> Respon
         and State.record_report(_, _, team, sent.measured_at, sent.used_bytes) returned _
     }
 
+    claim every State.add_newcomers(_, _, _) returned listed {
+      every user: Text {
+        if succeeds and state.quotas.row(user) is not none and not listed.has(user) {
+          (old state).quotas.row(user) is not none
+        }
+      }
+    }
+
     claim every receipt_for(_, _, _, _, at) returned _ { at == tx.now }
     claim before receipt_for(_, _, listed, _, _) {
       State.add_newcomers(_, _, sent.used_bytes) returned listed

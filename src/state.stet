@@ -143,6 +143,10 @@ pub fn State.record_report(
     @figures.row(key) == (old self).figure_after(key, server, measured_at, used_bytes)
   }
 
+  claim every user: Text {
+    (@quotas.row(user) is none) == ((old @quotas).row(user) is none)
+  }
+
   claim are_fair_deadlines(old self, self, tx.now)
   claim if (old self).adds_up() { @adds_up() }
 
