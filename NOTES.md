@@ -26,12 +26,23 @@ There are none.
 14. A file server can add a user only on the default plan, and can never change a plan, the default, or
     an existing user's plan or limits.
 15. No change of plan moves my deadline or warns me again, unless I've been below my rearm level.
+16. A report never changes my figure on another server.
+17. A report that isn't complete, or is refused, clears nobody.
 
 ## Other rules
 
 - A user has one quota, and their usage is the sum of every file server's latest figure. So moving
   files between servers can look like cleaning up, if the old server reports first, and earns a new
   warning and a new grace period.
+- A complete report removes that server's figure for each user whom it leaves out, and their deadline
+  and standing follow. They stay a user, with their plan, limits and address. A figure of 0 is removed
+  too, but its user isn't in `cleared` or `decisions`. The decisions for `cleared` come last.
+- Rule 7 holds for what a complete report leaves out. So a late complete report doesn't clear a figure
+  that was measured after it. And once a server has sent a complete report, each figure from it that
+  was measured earlier is `outdated`, even for a user who had none there. Such a late report still adds
+  new names on the default plan, but with no figure.
+- A complete report with no names gets 400. Any name will do, even one that has no quota. A `complete`
+  of null gets 400.
 - A deadline that has passed stays until usage is below the rearm level. So a user who cleans up only
   a little may write again, but is blocked at once, with no new mail, when they next pass soft. The
   warning says so.
@@ -63,8 +74,9 @@ There are none.
   user whom a newer one gave as 0. Asking about such a name gets 404 and adds nobody, and the file
   server decides what to do.
 - A report is refused whole if a figure is out of range, a name comes twice, or `measured_at` is more
-  than five minutes ahead of the service's clock. It then adds nobody. Of two figures with the same
-  time, the later to arrive counts. Grace is counted from when the report arrives.
+  than five minutes ahead of the service's clock. It then adds nobody. Of two reports with the same
+  time, the later to arrive counts, whether or not either is complete. Grace is counted from when the
+  report arrives.
 - A file server that goes silent keeps its figures until an admin removes it.
 - A warning that the relay can't or won't take is tried again, about every ten minutes, until the user
   falls below their rearm level, removes their address or is removed. It goes to the address that
