@@ -78,6 +78,17 @@ pub fn report_all(server: TestClient, used_bytes: Str, at: Moment? = none) -> Re
   server.post("/reports", "\{\"measured_at\":\"{at else now()}\",\"used_bytes\":{used_bytes}}")
 }
 
+// `complete` is JSON too.
+pub fn report_complete(
+  server: TestClient,
+  used_bytes: Str,
+  at: Moment? = none,
+  complete: Str = "true",
+) -> Reply {
+  fields = "\"measured_at\":\"{at else now()}\",\"used_bytes\":{used_bytes}"
+  server.post("/reports", "\{{fields},\"complete\":{complete}}")
+}
+
 pub fn standing(server: TestClient, user: Str) -> Text {
   server.get("/decisions/{user}").text_at("standing")
 }

@@ -38,13 +38,19 @@ fn decision(user: Str, quota: Quota, now: Moment) -> Decision {
 }
 
 // The keys are any text, so that one odd account on a file server doesn't spoil its whole report.
-data Report is Json { measured_at: Moment, used_bytes: Map<Text, ByteCount> }
+// A complete report also says that nobody else has anything on that server.
+data Report is Json {
+  measured_at: Moment,
+  used_bytes: Map<Text, ByteCount>,
+  complete: Bool = false,
+}
 
 data Receipt is Json {
   decisions: List<Decision> = [],
   added: List<Text> = [],     // whom this report put on the default plan
   unknown: List<Text> = [],   // who has no quota
   outdated: List<Text> = [],  // whose figure was ignored, because this server has sent a newer one
+  cleared: List<Text> = [],   // who lost a figure above 0, because a complete report left them out
 }
 
 fn take_report(caller: SignedIn<Text>, request: Request, sent: Report) -> Response {
@@ -63,8 +69,8 @@ fn take_report(caller: SignedIn<Text>, request: Request, sent: Report) -> Respon
       }
     }
 
-    claim every receipt_for(_, _, _, _, at) returned _ { at == tx.now }
-    claim before receipt_for(_, _, listed, _, _) {
+    claim every receipt_for(_, _, _, _, _, at) returned _ { at == tx.now }
+    claim before receipt_for(_, _, listed, _, _, _) {
       State.add_newcomers(_, _, sent.used_bytes) returned listed
     }
 
@@ -73,9 +79,20 @@ fn take_report(caller: SignedIn<Text>, request: Request, sent: Report) -> Respon
       fail error.bad_request("measured_at is in the future.", code: "clock_ahead")
     }
 
+    // That's how a disk looks when it isn't mounted.
+    if sent.complete and sent.used_bytes.is_empty() {
+      fail error.bad_request("A complete report has to name someone.", code: "empty_report")
+    }
+
     added = state.add_newcomers(edit tx, sent.used_bytes)
     outdated = state.record_report(edit tx, server, sent.measured_at, sent.used_bytes)
-    http.json_of(200, receipt_for(state, sent, added, outdated, tx.now))
+    cleared: List<Text> = if sent.complete {
+      state.clear_unlisted(edit tx, server, sent.measured_at, sent.used_bytes)
+    } else {
+      []
+    }
+
+    http.json_of(200, receipt_for(state, sent, added, outdated, cleared, tx.now))
   })
 }
 
@@ -84,6 +101,7 @@ fn receipt_for(
   sent: Report,
   added: List<Text>,
   outdated: List<Text>,
+  cleared: List<Text>,
   now: Moment,
 ) -> Receipt {
   claim result.added == added
@@ -96,13 +114,17 @@ fn receipt_for(
     }
   }
 
-  var receipt = Receipt { added, outdated }
+  var receipt = Receipt { added, outdated, cleared }
   for user, _ in sent.used_bytes {
     if state.has_user(user) {
       receipt.decisions.push(decision(user, state.quota_of(user), now))
     } else {
       receipt.unknown.push(user)
     }
+  }
+
+  for user in cleared {
+    receipt.decisions.push(decision(user, state.quota_of(user), now))
   }
 
   receipt

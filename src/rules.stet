@@ -77,10 +77,8 @@ pub State is saved_state.Stored {
     proved require kept_deadlines
 
     reporter = server_of_caller(before, tx)
-    reported = figures.all_changes(before.figures, ((_, server), _, now) => if now is none {
-      by_admin
-    } else {
-      reporter == some(server)
+    reported = figures.all_changes(before.figures, ((_, server), _, now) => {
+      reporter == some(server) or (by_admin and now is none)
     })
 
     tx.guard_rule("only a file server's own key reports its figures", reported)

@@ -213,6 +213,28 @@ fn State.record_figure(edit self, edit tx: Tx, user: Str, server: Str, figure: F
   true
 }
 
+// Removes that server's figures for the users whom its complete report leaves out, and returns
+// those who lost more than 0, in order.
+pub fn State.clear_unlisted(
+  edit self,
+  edit tx: Tx,
+  server: Str,
+  measured_at: Moment,
+  used_bytes: Map<Text, ByteCount>,
+) -> List<Text> {
+  var cleared = List<Text>()
+  for user in @quotas.all().keys() {
+    if used_bytes.has(user) { continue }
+    figure = @figures.get((user, server)) else continue
+    if figure.measured_at > measured_at { continue }  // The report is late, and this is newer.
+    @figures.remove((user, server))
+    @add_usage(edit tx, user, -figure.bytes)
+    if figure.bytes > 0 { cleared.push(user) }
+  }
+
+  cleared
+}
+
 pub fn State.remove_user(edit self, user: Str) {
   claim @quotas.row(user) is none and @quotas.differs_only_at(old @quotas, user)
   claim @accounts.row(user) is none and @accounts.differs_only_at(old @accounts, user)

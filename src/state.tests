@@ -139,11 +139,12 @@ test "a deadline can't be moved, cleared early or set to another time" {
   })
 }
 
-test "only a file server's own key reports its figures, and only an admin removes them" {
+test "only a file server's own key reports its figures, and only it or an admin removes them" {
   with_keys(keys => {
     caller = each("admin", "ann's id", "fs1", "fs2", "key:unknown", "")
     expect (caller == "fs1") == keys.allow(caller, state => restart(edit state, "bo", 5, later))
-    expect (caller == "admin") == keys.allow(caller, state => state.figures.remove(("bo", "fs1")))
+    expect (caller == "admin" or caller == "fs1")
+      == keys.allow(caller, state => state.figures.remove(("bo", "fs1")))
   })
 }
 
