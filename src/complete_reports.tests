@@ -156,6 +156,51 @@ test "a late complete report clears only the figures that aren't newer than it" 
   })
 }
 
+test "a late report doesn't bring back a cleared figure, even after a restart or a new key" {
+  with_users(cast => {
+    now = lab.now()
+    _ = report_all(cast.fs1, `{"ann":150,"cy":10}`, now - 3m)
+    expect cast.warning_count() == 1
+    _ = report_complete(cast.fs1, `{"cy":10}`, now - 1m)
+    _ = report_complete(cast.fs1, `{"cy":10}`, now - 4m)
+    _ = report_all(cast.fs1, `{"cy":10}`)
+    kill()
+    start([])
+
+    // Bo had no figure to clear, but the complete report says as much of him.
+    fs1 = lab.add_server(cast.admin, "fs1")
+    late = report_complete(fs1, `{"ann":150,"bo":250}`, now - 2m, complete: each("true", "false"))
+    expect late.json_at("outdated") == `["ann","bo"]` and late.json_at("cleared") == "[]"
+    expect decisions(late) == ["ann within_quota", "bo within_quota"]
+    expect cast.summary("ann") == "0 within_quota" and cast.warning_count() == 1
+
+    // A report with the same time counts, and so does an older one from another server.
+    _ = report_all(fs1, `{"ann":50}`, now - 1m)
+    _ = report_all(cast.fs2, `{"ann":5}`, now - 2m)
+    expect cast.summary("ann") == "55 within_quota fs1 fs2"
+  })
+}
+
+test "a report from before a complete one adds a new user, but not their figure" {
+  with_users(cast => {
+    _ = lab.set_plan(cast.admin, "student", 80, 100, 200)
+    _ = lab.set_default(cast.admin, "student")
+    _ = report_complete(cast.fs1, `{"cy":10}`)
+    late = lab.report(cast.fs1, "eve", 250, lab.now() - 1m)
+    expect late.json_at("added") == `["eve"]` and late.json_at("outdated") == `["eve"]`
+    expect cast.summary("eve") == "0 within_quota"
+  })
+}
+
+test "a new server isn't bound by a complete report from a removed one with its name" {
+  with_users(cast => {
+    _ = report_complete(cast.fs1, `{"cy":10}`, lab.now() + 4m)
+    _ = cast.admin.delete("/servers/fs1")
+    _ = lab.report(lab.add_server(cast.admin, "fs1"), "ann", 50)
+    expect cast.summary("ann") == "50 within_quota fs1"
+  })
+}
+
 test "one report clears 9,999 users" {
   set_time_limit(2m)
   with_server(() => {

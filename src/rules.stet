@@ -80,6 +80,9 @@ pub State is saved_state.Stored {
     reported = figures.all_changes(before.figures, ((_, server), _, now) => {
       reporter == some(server) or (by_admin and now is none)
     })
+      and servers.all_changes(before.servers, (server, was, now) => {
+        now is none or now?.complete_at == was?.complete_at or reporter == some(server)
+      })
 
     tx.guard_rule("only a file server's own key reports its figures", reported)
 
@@ -108,6 +111,12 @@ pub State is saved_state.Stored {
 
     kept_order = tx.keeps_rule("an older figure never replaces a newer one", in_order)
     proved require kept_order
+
+    kept_complete = tx.keeps_rule(
+      "a late report neither clears a newer figure nor undoes a complete report",
+      complete_reports_are_in_order(before, after, by_admin),
+    )
+    proved require kept_complete
 
     tx.guard_rule(
       "there are at most 10,000 users",
@@ -143,6 +152,22 @@ fn server_of_caller(state: State, tx: Tx) -> Text? {
   }
 
   none
+}
+
+// A complete report's time never goes back, and no figure from before it is saved. Only an admin
+// removes a figure from after it.
+fn complete_reports_are_in_order(before: State, after: State, by_admin: Bool) -> Bool {
+  times_advance = after.servers.all_changes(before.servers, (_, was, now) => {
+    earlier = was?.complete_at else return true
+    now is none or (now?.complete_at is some(later) and earlier <= later)
+  })
+
+  times_advance and after.figures.all_changes(before.figures, ((_, server), was, now) => {
+    if now is some(saved) { return not before.is_superseded(server, saved.measured_at) }
+    removed = was else return true
+    by_admin
+      or (after.complete_at(server) is some(complete_at) and removed.measured_at <= complete_at)
+  })
 }
 
 // This reads only the rows that changed, since a full report would have a million figures to add

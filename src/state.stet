@@ -26,7 +26,13 @@ fn is_name(text: Str) -> Bool {
     and text != ".."
 }
 
-pub data FileServer { last_report_at: Moment? = none }
+pub data FileServer {
+  last_report_at: Moment? = none,
+
+  // When its newest complete report was measured, by its own clock. A cleared figure leaves no row,
+  // so this is what keeps a late report from bringing one back.
+  complete_at: Moment? = none,
+}
 
 // How much one user has on one file server, and when that was measured, by that server's clock.
 pub data Figure { bytes: ByteCount, measured_at: Moment }
@@ -150,7 +156,7 @@ pub fn State.record_report(
   claim are_fair_deadlines(old self, self, tx.now)
   claim if (old self).adds_up() { @adds_up() }
 
-  @servers.put(server, FileServer { last_report_at: tx.now })
+  @servers.put(server, FileServer { last_report_at: tx.now, complete_at: @complete_at(server) })
   var outdated = List<Text>()
   for user, bytes in used_bytes {
     // A report names each user once, so no quota takes two steps in one change.
@@ -188,7 +194,8 @@ spec fn State.figure_after(
 ) -> Figure? {
   known = @figures.row(key)
   bytes = used_bytes.get(key.0) else return known
-  is_late = known is some(figure) and measured_at < figure.measured_at
+  is_late = (known is some(figure) and measured_at < figure.measured_at)
+    or (@servers.row(server)?.complete_at is some(complete_at) and measured_at < complete_at)
   if key.1 == server and @has_user(key.0) and not is_late {
     Figure { bytes, measured_at }
   } else {
@@ -196,8 +203,16 @@ spec fn State.figure_after(
   }
 }
 
-// Returns false, and changes nothing, if the server has already sent a newer figure. Of two with
-// the same time, the later to arrive wins, since a server may only count whole seconds.
+fn State.complete_at(self, server: Str) -> Moment? { @servers.get(server)?.complete_at }
+
+// Returns whether the server has sent a complete report that was measured after this time.
+fn State.is_superseded(self, server: Str, measured_at: Moment) -> Bool {
+  @complete_at(server) is some(complete_at) and complete_at > measured_at
+}
+
+// Returns false, and changes nothing, if the server has already sent a newer figure or a newer
+// complete report. Of two with the same time, the later to arrive wins, since a server may only
+// count whole seconds.
 fn State.record_figure(edit self, edit tx: Tx, user: Str, server: Str, figure: Figure) -> Bool {
   claim if (old self).adds_up() { @adds_up() }
   claim @quotas.differs_only_at(old @quotas, user)
@@ -205,6 +220,7 @@ fn State.record_figure(edit self, edit tx: Tx, user: Str, server: Str, figure: F
     is_fair_deadline((old @quotas).row(user)?.grace_deadline, quota, tx.now)
   }
 
+  if @is_superseded(server, figure.measured_at) { return false }
   previous = @figures.get((user, server))
   if previous is some(known) and known.measured_at > figure.measured_at { return false }
   @figures.put((user, server), figure)
@@ -222,6 +238,11 @@ pub fn State.clear_unlisted(
   measured_at: Moment,
   used_bytes: Map<Text, ByteCount>,
 ) -> List<Text> {
+  newest = max(measured_at, @complete_at(server) else measured_at)
+  if not @servers.update(server, row => { row.complete_at = newest }) {
+    panic("the server has reported")
+  }
+
   var cleared = List<Text>()
   for user in @quotas.all().keys() {
     if used_bytes.has(user) { continue }

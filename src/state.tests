@@ -22,6 +22,11 @@ fn charge(edit state: State, user: Str, bytes: Int) {
   state.quotas.put(user, quota.updated(limits, quota.used_bytes + bytes, later))
 }
 
+// Says that the newest complete report from fs1 was measured then.
+fn note_complete(edit state: State, at: Moment?) {
+  state.servers.put("fs1", FileServer { complete_at: at })
+}
+
 // The keys of the file servers fs1 and fs2, and the admin's id. Only a running server can make one.
 data Keys { members: Members, caller_ids: Map<Text, Text> }
 
@@ -50,6 +55,7 @@ fn Keys.allow(self, caller: Str, make_edit: fn(edit State)) -> Bool {
   restart(edit before, "ann", 150, start)
   restart(edit before, "bo", 0, start)
   for server in ["fs1", "fs2"] { before.servers.put(server, FileServer {}) }
+  note_complete(edit before, start - 1m)
   before.add_account("ann", "ann's id")
   before.note_removed_admin("kim", start)
   for plan in ["student", "spare"] { before.plans.put(plan, Plan { limits }) }
@@ -139,12 +145,12 @@ test "a deadline can't be moved, cleared early or set to another time" {
   })
 }
 
-test "only a file server's own key reports its figures, and only it or an admin removes them" {
+test "only a file server's own key reports its figures, and only an admin removes them at will" {
   with_keys(keys => {
     caller = each("admin", "ann's id", "fs1", "fs2", "key:unknown", "")
     expect (caller == "fs1") == keys.allow(caller, state => restart(edit state, "bo", 5, later))
-    expect (caller == "admin" or caller == "fs1")
-      == keys.allow(caller, state => state.figures.remove(("bo", "fs1")))
+    expect (caller == "admin") == keys.allow(caller, state => state.figures.remove(("bo", "fs1")))
+    expect (caller == "fs1") == keys.allow(caller, state => note_complete(edit state, later))
   })
 }
 
@@ -178,6 +184,33 @@ test "usage can't pass from one user to another, or outlast its user or its figu
 test "an older figure never replaces a newer one" {
   with_keys(keys => {
     expect not keys.allow("fs1", state => restart(edit state, "bo", 5, start - 1ms))
+  })
+}
+
+test "a file server clears only its own figures, by a complete report that's at least as new" {
+  with_keys(keys => {
+    (caller, at) = (each("ann's id", "fs1", "fs2", ""), each(start - 1ms, start, later))
+    expect (caller == "fs1" and at >= start) == keys.allow(caller, state => {
+      note_complete(edit state, at)
+      state.figures.remove(("bo", "fs1"))
+    })
+
+    expect not keys.allow("fs2", state => {
+      state.servers.put("fs2", FileServer { complete_at: later })
+      state.figures.remove(("bo", "fs1"))
+    })
+  })
+}
+
+test "a late report never undoes a complete one" {
+  with_keys(keys => {
+    at = start - 1m + each(-1ms, 0ms)
+    expect (at == start - 1m) == keys.allow("fs1", state => note_complete(edit state, at))
+    expect not keys.allow("fs1", state => note_complete(edit state, none))
+    expect (at == start - 1m) == keys.allow("fs1", state => {
+      add_cy(edit state, "student")
+      restart(edit state, "cy", 5, at)
+    })
   })
 }
 
