@@ -25,6 +25,7 @@ type Step =
   | report_one(Server, User, Few)
   | report_both(Server, Few, Few)
   | report_old(Server, User, Few, Age)
+  | report_complete(Server, User, Few, Age)
   | set_limits(User, Few)
   | pass_time
   | manage(PlanStep)
@@ -71,6 +72,7 @@ type Model {
   plans: Map<Plan, Levels> = Map(),
   default: Plan? = none,
   left_out: User? = none,
+  complete_reports: List<(Server, Int)> = [],  // who sent each, and when it was measured
   minute: Int = 0,
   warnings: List<(User, Text)> = [],  // whom each was about, and where it went
 }
@@ -79,8 +81,29 @@ type Model {
 fn Model.report(edit self, server: Server, user: User, figure: Figure) -> Bool {
   edit person = @people.get(user) else return true
   if person.figures.get(server) is some(known) and figure.measured < known.measured { return false }
+  if @complete_reports.any(
+    ((sender, measured)) => sender == server and figure.measured < measured
+  ) {
+    return false
+  }
+
   person.figures[server] = figure
   true
+}
+
+// Takes a report's word that only `listed` have anything on that server, and returns who lost by
+// it.
+fn Model.complete(edit self, server: Server, listed: [User], measured: Int) -> List<User> {
+  @complete_reports.push((server, measured))
+  var cleared = List<User>()
+  for user in User.all.filter(user => not listed.has(user)) {
+    edit person = @people.get(user) else continue
+    used = person.used()
+    person.figures.retain((holder, figure) => holder != server or measured < figure.measured)
+    if person.used() < used { cleared.push(user) }
+  }
+
+  cleared
 }
 
 // Returns whether a report of that figure adds the user.
@@ -123,6 +146,8 @@ fn Trial.take_step(edit self, step: Step) {
     :report_one(server, user, bytes) => @report(server, [(user, bytes)])
     :report_both(server, first, second) => @report(server, [(:ann, first), (:anna, second)])
     :report_old(server, user, bytes, age) => @report(server, [(user, bytes)], age)
+    :report_complete(server, user, bytes, age) =>
+      @report(server, [(user, bytes)], age, is_complete: true)
     :set_limits(user, choice) => @set_limits(user, levels[choice])
     :pass_time => {
       move_clock(40m)
@@ -145,7 +170,13 @@ fn Trial.take_step(edit self, step: Step) {
   @model.settle()
 }
 
-fn Trial.report(edit self, server: Server, figures: [(User, Int)], age: Int = 0) {
+fn Trial.report(
+  edit self,
+  server: Server,
+  figures: [(User, Int)],
+  age: Int = 0,
+  is_complete: Bool = false,
+) {
   measured = @step_count - age
   var used_bytes = json.object(), added = List<Text>(), outdated = List<Text>()
   for (user, bytes) in figures {
@@ -154,16 +185,19 @@ fn Trial.report(edit self, server: Server, figures: [(User, Int)], age: Int = 0)
     if not @model.report(server, user, Figure { bytes, measured }) { outdated.push(user.name) }
   }
 
-  @model.settle()
-  body =
-    json.object().put("measured_at", "{@began + 1ms * measured}").object("used_bytes", used_bytes)
-  receipt = @servers[server].post("/reports", body.finish())
   users = figures.map(((user, _)) => user)
+  cleared: List<User> = if is_complete { @model.complete(server, users, measured) } else { [] }
+  @model.settle()
+  var body =
+    json.object().put("measured_at", "{@began + 1ms * measured}").object("used_bytes", used_bytes)
+  if is_complete { body = body.put("complete", true) }
+  receipt = @servers[server].post("/reports", body.finish())
   unknown = users.filter(user => not @model.people.has(user))
   expect receipt.json_at("unknown") == json.encode(unknown.map(user => copy user.name))
   expect receipt.json_at("added") == json.encode(added)
   expect receipt.json_at("outdated") == json.encode(outdated)
-  @check_decisions(receipt, users)
+  expect receipt.json_at("cleared") == json.encode(cleared.map(user => copy user.name))
+  @check_decisions(receipt, users + cleared)
 }
 
 fn Trial.set_limits(edit self, user: User, new: Levels) {
@@ -250,6 +284,7 @@ fn Trial.replace_server(edit self, server: Server) {
     if edit @model.people.get(user) is some(person) { _ = person.figures.swap_remove(server) }
   }
 
+  @model.complete_reports.retain(((sender, _)) => sender != server)
   successor = lab.add_server(@admin, server.name)
   expect lab.report(@servers[server], "ann", 4).status() == 401
   @servers[server] = successor
