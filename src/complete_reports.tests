@@ -1,6 +1,7 @@
 // Scenes in which a file server says that its report is complete.
 import json
-import server/scenarios { Reply, TestClient, checkpoint, kill, start, wait }
+import tasks
+import server/scenarios { Reply, TestClient, checkpoint, kill, power_loss, start, wait }
 import ./lab { report_all, report_complete, with_server }
 
 with scenarios
@@ -198,6 +199,48 @@ test "a new server isn't bound by a complete report from a removed one with its 
     _ = cast.admin.delete("/servers/fs1")
     _ = lab.report(lab.add_server(cast.admin, "fs1"), "ann", 50)
     expect cast.summary("ann") == "50 within_quota fs1"
+  })
+}
+
+test "reports that race end as they would in the order in which they were measured" {
+  with_users(cast => {
+    now = lab.now()
+    _ = report_all(cast.fs1, `{"ann":10,"bo":10,"cy":10}`, now - 4m)
+    _ = simulate(
+      only: [],
+      () => tasks.all(
+        () => report_all(cast.fs1, `{"ann":20,"bo":20}`, now - 3m),
+        () => report_complete(cast.fs1, `{"cy":30}`, now - 2m),
+        () => report_all(cast.fs1, `{"bo":40}`, now - 1m),
+        () => report_complete(cast.fs2, `{"ann":5}`, now - 3m),
+      ),
+    )
+
+    expect cast.summary("ann") == "5 within_quota fs2"
+    expect cast.summary("bo") == "40 within_quota fs1"
+    expect cast.summary("cy") == "30 within_quota fs1"
+  })
+}
+
+test "whatever fails, a complete report is saved whole or not at all" {
+  set_time_limit(2m)
+  with_users(cast => {
+    earlier = lab.now() - 1m
+    _ = report_all(cast.fs1, `{"ann":50,"bo":150,"cy":10}`, earlier)
+    views = cast.all_views()
+    reply = simulate(() => report_complete(cast.fs1, `{"cy":20}`))
+    power_loss()
+    start([])
+
+    was_saved = cast.all_views() != views
+    expect was_saved or reply.end is not :status(200)
+    if was_saved {
+      expect ["ann", "bo", "cy"].map(user => cast.summary(user))
+        == ["0 within_quota", "0 within_quota", "20 within_quota fs1"]
+    }
+
+    expect lab.report(cast.fs1, "ann", 50, earlier).int_at("outdated.size")
+      == if was_saved { 1 } else { 0 }
   })
 }
 
