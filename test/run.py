@@ -70,6 +70,12 @@ def report(key, bytes_each, users=USERS):
     return call(key, "POST", "/reports", body)["decisions"]
 
 
+def report_complete(key, bytes_each, names):
+    now = datetime.datetime.now(datetime.timezone.utc).isoformat()
+    body = {"measured_at": now, "used_bytes": dict.fromkeys(names, bytes_each), "complete": True}
+    return call(key, "POST", "/reports", body)
+
+
 def log_in(name):
     return call(None, "POST", "/login", {"name": name, "password": PASSWORD})["token"]
 
@@ -131,6 +137,13 @@ def main():
             report(key, LARGEST)
         timed("the largest report", lambda: report(keys[0], LARGEST))
 
+        receipt = timed("a full complete report", lambda: report_complete(keys[1], LARGEST, USERS))
+        assert receipt["cleared"] == [] and len(receipt["decisions"]) == len(USERS)
+        names = [f"{i:x}" for i in range(90_000)]  # a megabyte, and none of them a user's
+        receipt = timed("clearing every user", lambda: report_complete(keys[1], 9, names))
+        assert receipt["cleared"] == USERS and receipt["unknown"] == names
+        assert [each["user"] for each in receipt["decisions"]] == USERS
+
         server.kill()
         server.wait()
         server = timed("a restart", lambda: start(relay, SMTP_TLS="false", ADMIN_NAME="pat"))
@@ -144,7 +157,7 @@ def main():
         assert [each["may_write"] for each in decisions] == [False] * len(USERS)
         timed("retiring a server", lambda: call(admin, "DELETE", f"/servers/{SERVERS[0]}", status=204))
         usages = timed("all users", lambda: list(all_usages(admin)))
-        assert usages == [99 * LARGEST] * len(USERS)
+        assert usages == [98 * LARGEST] * len(USERS)  # One server was cleared, and one retired.
         assert inbox.empty()
 
         server.terminate()
