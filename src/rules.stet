@@ -101,22 +101,26 @@ pub State is saved_state.Stored {
     kept_addresses = tx.keeps_rule("only a user changes their address", own_address)
     proved require kept_addresses
 
-    in_order = figures.all_changes(before.figures, (_, was, now) => {
-      if was is some(earlier) and now is some(later) {
-        earlier.measured_at <= later.measured_at
-      } else {
-        true
-      }
+    // A complete report counts as a figure for everyone on its server.
+    in_order = figures.all_changes(before.figures, ((_, server), was, now) => match (was, now) {
+      (_, some(later)) => not before.is_superseded(server, later.measured_at)
+        and (was?.measured_at else later.measured_at) <= later.measured_at
+      (some(removed), none) => by_admin
+        or (after.complete_at(server) is some(complete_at) and removed.measured_at <= complete_at)
+      (none, none) => true
     })
 
     kept_order = tx.keeps_rule("an older figure never replaces a newer one", in_order)
     proved require kept_order
 
-    kept_complete = tx.keeps_rule(
-      "a late report neither clears a newer figure nor undoes a complete report",
-      complete_reports_are_in_order(before, after, by_admin),
-    )
-    proved require kept_complete
+    times_advance = servers.all_changes(before.servers, (_, was, now) => {
+      earlier = was?.complete_at else return true
+      now is none or (now?.complete_at is some(later) and earlier <= later)
+    })
+
+    kept_times =
+      tx.keeps_rule("the time of a server's newest complete report never goes back", times_advance)
+    proved require kept_times
 
     tx.guard_rule(
       "there are at most 10,000 users",
@@ -152,22 +156,6 @@ fn server_of_caller(state: State, tx: Tx) -> Text? {
   }
 
   none
-}
-
-// A complete report's time never goes back, and no figure from before it is saved. Only an admin
-// removes a figure from after it.
-fn complete_reports_are_in_order(before: State, after: State, by_admin: Bool) -> Bool {
-  times_advance = after.servers.all_changes(before.servers, (_, was, now) => {
-    earlier = was?.complete_at else return true
-    now is none or (now?.complete_at is some(later) and earlier <= later)
-  })
-
-  times_advance and after.figures.all_changes(before.figures, ((_, server), was, now) => {
-    if now is some(saved) { return not before.is_superseded(server, saved.measured_at) }
-    removed = was else return true
-    by_admin
-      or (after.complete_at(server) is some(complete_at) and removed.measured_at <= complete_at)
-  })
 }
 
 // This reads only the rows that changed, since a full report would have a million figures to add

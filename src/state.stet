@@ -157,6 +157,7 @@ pub fn State.record_report(
   claim if (old self).adds_up() { @adds_up() }
 
   @servers.put(server, FileServer { last_report_at: tx.now, complete_at: @complete_at(server) })
+  is_superseded = @is_superseded(server, measured_at)
   var outdated = List<Text>()
   for user, bytes in used_bytes {
     // A report names each user once, so no quota takes two steps in one change.
@@ -176,7 +177,7 @@ pub fn State.record_report(
     invariant if (old self).adds_up() { @adds_up() }
 
     if not @has_user(user) { continue }
-    if not @record_figure(edit tx, user, server, Figure { bytes, measured_at }) {
+    if is_superseded or not @record_figure(edit tx, user, server, Figure { bytes, measured_at }) {
       outdated.push(user)
     }
   }
@@ -210,9 +211,8 @@ fn State.is_superseded(self, server: Str, measured_at: Moment) -> Bool {
   @complete_at(server) is some(complete_at) and complete_at > measured_at
 }
 
-// Returns false, and changes nothing, if the server has already sent a newer figure or a newer
-// complete report. Of two with the same time, the later to arrive wins, since a server may only
-// count whole seconds.
+// Returns false, and changes nothing, if the server has already sent a newer figure. Of two with
+// the same time, the later to arrive wins, since a server may only count whole seconds.
 fn State.record_figure(edit self, edit tx: Tx, user: Str, server: Str, figure: Figure) -> Bool {
   claim if (old self).adds_up() { @adds_up() }
   claim @quotas.differs_only_at(old @quotas, user)
@@ -220,7 +220,6 @@ fn State.record_figure(edit self, edit tx: Tx, user: Str, server: Str, figure: F
     is_fair_deadline((old @quotas).row(user)?.grace_deadline, quota, tx.now)
   }
 
-  if @is_superseded(server, figure.measured_at) { return false }
   previous = @figures.get((user, server))
   if previous is some(known) and known.measured_at > figure.measured_at { return false }
   @figures.put((user, server), figure)
