@@ -56,6 +56,17 @@ pub proof fn time_never_unblocks(quota: Quota, now: Moment, later: Moment) {
   claim if quota.may_write(later) { quota.may_write(now) }
 }
 
+// A fall in usage, as when a figure is cleared, never blocks or warns anyone, or moves their
+// deadline.
+pub proof fn falling_harms_nobody(quota: Quota, used_bytes: Usage, now: Moment) {
+  require used_bytes <= quota.used_bytes
+
+  spec fallen = quota.updated(quota.limits, used_bytes, now)
+  claim not fallen.has_crossed_since(quota)
+  claim fallen.grace_deadline is none or fallen.grace_deadline == quota.grace_deadline
+  claim if quota.may_write(now) { fallen.may_write(now) }
+}
+
 // Getting under soft lets a user write again, whatever came before.
 pub proof fn cleaning_up_unblocks(quota: Quota, used_bytes: Usage, at: Moment, now: Moment) {
   require used_bytes < quota.limits.soft_bytes

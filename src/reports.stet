@@ -61,6 +61,33 @@ fn take_report(caller: SignedIn<Text>, request: Request, sent: Report) -> Respon
         and State.record_report(_, _, team, sent.measured_at, sent.used_bytes) returned _
     }
 
+    claim if succeeds and sent.complete {
+      last api_keys.team_of(_, caller) returned some(team)
+        and State.clear_unlisted(_, _, team, sent.measured_at, sent.used_bytes) returned _
+    }
+
+    // No report changes a figure on another server.
+    claim every api_keys.team_of(_, _) returned team {
+      every key: (Text, Text) {
+        if team != some(key.1) { state.figures.row(key) == (old state).figures.row(key) }
+      }
+    }
+
+    // One that isn't complete, or is refused, clears nobody.
+    claim every key: (Text, Text) {
+      if fails or not (sent.complete or sent.used_bytes.has(key.0)) {
+        state.figures.row(key) == (old state).figures.row(key)
+      }
+    }
+
+    claim if sent.complete and sent.used_bytes.is_empty() { fails }
+
+    // Only a complete report shuts out older ones, and only those that are older than it.
+    claim every name: Text {
+      state.servers.row(name)?.complete_at == (old state).servers.row(name)?.complete_at
+        or (sent.complete and state.servers.row(name)?.complete_at == some(sent.measured_at))
+    }
+
     claim every State.add_newcomers(_, _, _) returned listed {
       every user: Text {
         if succeeds and state.quotas.row(user) is not none and not listed.has(user) {
@@ -72,6 +99,14 @@ fn take_report(caller: SignedIn<Text>, request: Request, sent: Report) -> Respon
     claim every receipt_for(_, _, _, _, _, at) returned _ { at == tx.now }
     claim before receipt_for(_, _, listed, _, _, _) {
       State.add_newcomers(_, _, sent.used_bytes) returned listed
+    }
+
+    claim before receipt_for(_, _, _, _, listed, _) {
+      if sent.complete {
+        State.clear_unlisted(_, _, _, _, _) returned listed
+      } else {
+        listed.is_empty()
+      }
     }
 
     server = api_keys.team_of(tx.members, caller) else fail error.forbidden()
@@ -104,7 +139,7 @@ fn receipt_for(
   cleared: List<Text>,
   now: Moment,
 ) -> Receipt {
-  claim result.added == added
+  claim result.added == added and result.cleared == cleared
   claim every made in result.decisions { made.is_right(state, now) }
   claim every user, _ in sent.used_bytes {
     if state.has_user(user) {
@@ -112,6 +147,10 @@ fn receipt_for(
     } else {
       result.unknown.has(user)
     }
+  }
+
+  claim every user in cleared {
+    any made in result.decisions { made.user == user }
   }
 
   var receipt = Receipt { added, outdated, cleared }

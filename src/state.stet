@@ -153,6 +153,14 @@ pub fn State.record_report(
     (@quotas.row(user) is none) == ((old @quotas).row(user) is none)
   }
 
+  claim every user: Text {
+    if not used_bytes.has(user) { @quotas.row(user) == (old @quotas).row(user) }
+  }
+
+  claim every name: Text {
+    @servers.row(name)?.complete_at == (old @servers).row(name)?.complete_at
+  }
+
   claim are_fair_deadlines(old self, self, tx.now)
   claim if (old self).adds_up() { @adds_up() }
 
@@ -162,7 +170,9 @@ pub fn State.record_report(
   for user, bytes in used_bytes {
     // A report names each user once, so no quota takes two steps in one change.
     invariant every other: Text {
-      if _rest.has(other) { @quotas.row(other) == (old @quotas).row(other) }
+      if _rest.has(other) or not used_bytes.has(other) {
+        @quotas.row(other) == (old @quotas).row(other)
+      }
     }
 
     invariant every key: (Text, Text) {
@@ -237,13 +247,75 @@ pub fn State.clear_unlisted(
   measured_at: Moment,
   used_bytes: Map<Text, ByteCount>,
 ) -> List<Text> {
+  spec was = old self
+
+  // Just the figures that are left out are removed, and each user's quota follows.
+  claim every key: (Text, Text) {
+    @figures.row(key)
+      == if was.is_left_out(key, server, measured_at, used_bytes) {
+        none
+      } else {
+        was.figures.row(key)
+      }
+  }
+
+  claim every user: Text {
+    @quotas.row(user) == was.quota_after_clearing(user, server, measured_at, used_bytes, tx.now)
+  }
+
+  claim result.is_sorted()
+  claim every user: Text {
+    result.has(user)
+      == ((was.figures.row((user, server))?.bytes else 0) > 0
+        and @figures.row((user, server)) is none)
+  }
+
+  claim @servers.differs_only_at(was.servers, server)
+  claim @servers.row(server)?.complete_at is some(complete_at)
+    and complete_at >= measured_at
+    and (complete_at == measured_at or was.servers.row(server)?.complete_at == some(complete_at))
+
+  claim if was.adds_up() { @adds_up() }
+
   newest = max(measured_at, @complete_at(server) else measured_at)
   if not @servers.update(server, row => { row.complete_at = newest }) {
     panic("the server has reported")
   }
 
   var cleared = List<Text>()
-  for user in @quotas.all().keys() {
+  users = @quotas.all().keys()
+  for done, user in users {
+    invariant every key: (Text, Text) {
+      @figures.row(key)
+        == if users[..done].has(key.0) and was.is_left_out(key, server, measured_at, used_bytes) {
+          none
+        } else {
+          was.figures.row(key)
+        }
+    }
+
+    invariant every other: Text {
+      @quotas.row(other)
+        == if users[..done].has(other) {
+          was.quota_after_clearing(other, server, measured_at, used_bytes, tx.now)
+        } else {
+          was.quotas.row(other)
+        }
+    }
+
+    invariant every other: Text {
+      cleared.has(other)
+        == ((was.figures.row((other, server))?.bytes else 0) > 0
+          and @figures.row((other, server)) is none)
+    }
+
+    invariant cleared.is_sorted()
+    invariant every earlier in cleared {
+      every i in done..users.size { earlier <= users[i] }
+    }
+
+    invariant if was.adds_up() { @adds_up() }
+
     if used_bytes.has(user) { continue }
     figure = @figures.get((user, server)) else continue
     if figure.measured_at > measured_at { continue }  // The report is late, and this is newer.
@@ -253,6 +325,36 @@ pub fn State.clear_unlisted(
   }
 
   cleared
+}
+
+// Whether a complete report should remove the figure under this user and server.
+spec fn State.is_left_out(
+  self,
+  key: (Text, Text),
+  server: Str,
+  measured_at: Moment,
+  used_bytes: Map<Text, ByteCount>,
+) -> Bool {
+  key.1 == server
+    and @quotas.row(key.0) is not none
+    and not used_bytes.has(key.0)
+    and @figures.row(key) is some(figure)
+    and figure.measured_at <= measured_at
+}
+
+// Losing a figure acts on a user's quota as any other fall in their usage would.
+spec fn State.quota_after_clearing(
+  self,
+  user: Str,
+  server: Str,
+  measured_at: Moment,
+  used_bytes: Map<Text, ByteCount>,
+  now: Moment,
+) -> Quota? {
+  quota = try @quotas.row(user)
+  if not @is_left_out((user, server), server, measured_at, used_bytes) { return quota }
+  figure = try @figures.row((user, server))
+  quota.updated(quota.limits, try Usage.of(quota.used_bytes - figure.bytes), now)
 }
 
 pub fn State.remove_user(edit self, user: Str) {
