@@ -175,6 +175,10 @@ pub fn State.record_report(
       }
     }
 
+    invariant every other: Text {
+      (@quotas.row(other) is none) == ((old @quotas).row(other) is none)
+    }
+
     invariant every key: (Text, Text) {
       @figures.row(key)
         == if _rest.has(key.0) {
