@@ -73,3 +73,78 @@ test "five codes that get 530 are dropped, and hold up no other" {
     }
   })
 }
+
+// Any reply with which a relay can turn a recipient down, for now or for good.
+type Refusal = Int where 400 <= it <= 599
+
+test "however others are refused, my mail goes at once" (refusals: [Refusal; 3]) {
+  set_time_limit(2m)
+  with_server(() => {
+    admin = lab.log_in("root")
+    fs1 = lab.add_server(admin, "fs1")
+    others = add_users(admin, 24)
+    zoe = lab.add_user(admin, "zoe")
+    lab.give_address(zoe, "zoe@lab.example")
+    for at, user in others {
+      answer("{user}@lab.example", :status(refusals[at % 3]))
+      expect lab.ask_for_code(lab.log_in(user), "{user}@lab.example").status() == 202
+    }
+
+    // Her mail goes behind their first tries, and then beside their later ones.
+    for pause in [0s, 5m, 299s] {
+      wait(pause)
+      since = checkpoint()
+      report_each(fs1, ["zoe"], 0)
+      report_each(fs1, others + ["zoe"], 150)
+      expect lab.ask_for_code(zoe, "new@lab.example").status() == 202
+      wait(500ms)
+      expect since.outgoing_calls("MAIL zoe@lab.example").size == 1
+      expect since.outgoing_calls("MAIL new@lab.example").size == 1
+    }
+  })
+}
+
+test "whatever the refusal, it holds up nobody, and its mail is dropped or tried again in time" {
+  set_time_limit(3m)
+  with_server(() => {
+    admin = lab.log_in("root")
+    fs1 = lab.add_server(admin, "fs1")
+    users = add_users(admin, 2)
+    for refusal in 400..=599 {
+      outside = "{refusal}@outside.example"
+      for address in [outside, "user00@lab.example"] { answer(address, :status(refusal)) }
+      since = checkpoint()
+      expect lab.ask_for_code(lab.log_in("user00"), outside).status() == 202
+      report_each(fs1, users[..1], 150)
+      wait(1s)
+      report_each(fs1, users, 150)
+      wait(500ms)
+      expect since.outgoing_calls("MAIL user01@lab.example").size == 1
+
+      // A 4xx only puts a mail off, as greylisting does, so that's tried again in five minutes.
+      for address in [outside, "user00@lab.example"] { answer(address, :ok) }
+      wait(6m)
+      for address in [outside, "user00@lab.example"] {
+        expect since.outgoing_calls("MAIL {address}").size == if refusal < 500 { 1 } else { 0 }
+      }
+
+      wait(5m)
+      expect since.outgoing_calls("MAIL user00@lab.example").size == 1
+      expect since.outgoing_calls("MAIL {outside}").size == if refusal < 500 { 1 } else { 0 }
+      report_each(fs1, users, 0)
+    }
+  })
+}
+
+test "a code that the relay keeps putting off is given up after an hour" {
+  with_server(() => {
+    ann = lab.add_user(lab.log_in("root"), "ann")
+    answer("ann@lab.example", :status(450))
+    expect lab.ask_for_code(ann, "ann@lab.example").status() == 202
+    wait(75m, jumps: 75)
+
+    since = checkpoint()
+    wait(2h, jumps: 24)
+    expect since.outgoing_calls("").is_empty()
+  })
+}
