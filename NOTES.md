@@ -28,6 +28,7 @@ There are none.
 15. No change of plan moves my deadline or warns me again, unless I've been below my rearm level.
 16. A report never changes my figure on another server.
 17. A report that isn't complete, or is refused, clears nobody.
+18. The relay's refusal of someone else's address never delays my mail.
 
 ## Other rules
 
@@ -81,6 +82,10 @@ There are none.
 - A warning that the relay can't or won't take is tried again, about every ten minutes, until the user
   falls below their rearm level, removes their address or is removed. It goes to the address that
   they have when it's sent. A confirmation code that the relay rejects is dropped.
+- Any 5xx that comes once the relay knows the recipient rejects just that mail, even a 530. A 4xx there
+  puts it off for five minutes, and a code is tried for an hour. A 530 that comes earlier is a refused
+  login, which pauses the mail for a minute and drops none. A relay that hangs, or hangs up before it has
+  answered every command that it was sent, may be taken for one that's down, which slows the mail.
 - If the service or its connection dies just as the relay takes a warning, it may be sent again. The
   copy has the same Message-ID, which lets a mailbox hide it.
 - A user's address stays until they confirm another or remove it, even through a new invitation. It's

@@ -132,3 +132,18 @@ pub fn confirm(user: TestClient, email: Str, code: Str) -> Reply {
 pub fn give_address(user: TestClient, email: Str) {
   expect confirm(user, email, mailed_code(user, email)).status() == 200
 }
+
+// Restarts the server with the scene itself as its relay, to answer it a step at a time.
+pub fn take_over_relay() {
+  scenarios.start(["SMTP=127.0.0.1:2525", "SMTP_TLS=false"])
+  scenarios.listen_at("relay", 2525)
+}
+
+// Returns what the server says next.
+pub fn say_as_relay(reply: Str) -> Text { scenarios.write_bytes("relay", "{reply}\r\n", 1s).body }
+
+// Hangs up, and greets the server if it connects again in time.
+pub fn calls_relay_within(time: Duration) -> Bool {
+  scenarios.listen_at("relay", 2525)
+  scenarios.write_bytes("relay", "220 relay\r\n", time).body.starts_with("EHLO")
+}

@@ -1,7 +1,9 @@
 // The relay and the sender's address, for all of this service's mail.
 import error { Verdict }
+import logging
 import settings
 import smtp
+import server/jobs
 import server/mail
 
 pub type Mailer { relay: mail.Relay, sender: smtp.Address }
@@ -48,5 +50,36 @@ pub fn Mailer.send(
     text,
   }
 
-  mail.try_send_smtp(@relay, key, message)
+  sparing_others(mail.try_send_smtp(@relay, key, message))
+}
+
+// A queue slows down while its jobs fail, and pauses at a 530, which the library takes for a
+// refused login. That suits an outage, but one recipient's refusal mustn't do either.
+fn sparing_others(take verdict: Verdict<Text>) -> Verdict<Text> {
+  match verdict {
+    // Past the sender, only a 530 is `:busy`. Its code is lost if the relay then hangs up.
+    :busy(refusal) if ending_past_sender(refusal) is not none => :give_up(refusal, none)
+    :retry(refusal) if ending_past_sender(refusal) is some(ending) => match ending.cut(' ').0
+        .to_int() {
+      some(400..=499) => :retry(put_off(refusal, 5m))
+      some(500..=599) => :give_up(refusal, none)
+      else => verdict
+    }
+    else => verdict
+  }
+}
+
+// Returns how a try ended, as in "450 4.2.0 at recipients)", if the relay knew the recipient by
+// then. A verdict says that only in its words, none of which are the relay's own.
+fn ending_past_sender(failure: error.Error) -> Text? {
+  reason = failure.reason.unquoted()
+  ending = try reason.cut('(').1
+  stages = ["at recipients", "at data", "at end_of_data"]
+  if stages.any(stage => ending.contains(stage)) { ending } else { none }
+}
+
+// Returns what a job fails with to be tried again later, while its queue keeps its pace.
+pub fn put_off(refusal: error.Error, wait: Duration) -> error.Error {
+  logging.warn("a mail will be tried again in {wait}: {refusal}")
+  jobs.again_in(wait)
 }

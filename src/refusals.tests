@@ -148,3 +148,31 @@ test "a code that the relay keeps putting off is given up after an hour" {
     expect since.outgoing_calls("").is_empty()
   })
 }
+
+test "a 530 pauses the queue and keeps its mail, unless the relay knows the recipient" {
+  with_server(() => {
+    ann = lab.add_user(lab.log_in("root"), "ann")
+    lab.take_over_relay()
+    expect lab.ask_for_code(ann, "ann@lab.example").status() == 202
+
+    // These answer the connection, EHLO, MAIL, RCPT and DATA.
+    replies: List<Str> = ["220 relay", "250 relay", "250 ok", "250 ok", "354 go on"]
+    step = each(0, 2, 3, 4, 5)
+    for reply in replies[..step] { _ = lab.say_as_relay(reply) }
+    _ = lab.say_as_relay("530 5.7.0 Authentication required")
+    expect not lab.calls_relay_within(50s)
+    expect lab.calls_relay_within(20m) == (step < 3)
+  })
+}
+
+test "a 530 drops its code even if the relay hangs up on the commands that follow" {
+  with_server(() => {
+    ann = lab.add_user(lab.log_in("root"), "ann")
+    lab.take_over_relay()
+    expect lab.ask_for_code(ann, "ann@lab.example").status() == 202
+    _ = lab.say_as_relay("220 relay")
+    expect lab.say_as_relay("250-relay\r\n250 PIPELINING").contains("DATA")
+    _ = lab.say_as_relay("250 ok\r\n530 5.7.0 Authentication required")
+    expect not lab.calls_relay_within(20m)
+  })
+}

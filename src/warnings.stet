@@ -1,13 +1,12 @@
 // The warning mails. Each is saved as a job in the change that earned it, so a crash or a relay
 // that's down can't lose it.
-import error
 import json { Json }
 import printf
 import smtp
 import server/http
 import server/jobs
 import server/saved_state { Tx }
-import ./mailer { Mailer }
+import ./mailer { Mailer, put_off }
 import ./quota { Limits, Quota }
 import ./state { database, State }
 
@@ -77,7 +76,7 @@ fn send(mailer: Mailer, job: jobs.Job<Warning>) {
   sent = mailer.send(to, "You're over your disk quota", text(job.value), key: job.idempotency_key)
   jobs.require_sent(match sent {
     // A relay words a full mailbox or a sending limit as it does a bad address, and those pass.
-    :give_up(refusal, _) => :retry(error.with_retry_after(refusal, 10m))
+    :give_up(refusal, _) => :retry(put_off(refusal, 10m))
     else => sent
   })
 }
