@@ -1,0 +1,49 @@
+// Scenes in which a clock runs fast, and is then put right.
+import server/scenarios { TestClient, kill, move_clock, start }
+import ./lab { report_all, report_complete, with_server }
+
+with scenarios
+
+// Ann, Bo and Cy have limits of 80, 100 and 200 bytes. The scene gets the admin and fs1.
+fn with_users(scene: fn(TestClient, TestClient)) {
+  with_server(() => {
+    admin = lab.log_in("root")
+    for user in ["ann", "bo", "cy"] { _ = lab.set_limits(admin, user, 80, 100, 200) }
+    scene(admin, lab.add_server(admin, "fs1"))
+  })
+}
+
+fn used(admin: TestClient, user: Str) -> Int { admin.get("/users/{user}").int_at("used_bytes") }
+
+test "reports count again once a clock that was a day fast is put right" {
+  with_users((admin, fs1) => {
+    move_clock(24h)
+    _ = report_complete(fs1, `{"ann":250,"cy":50}`)
+    deadline = admin.get("/users/ann").text_at("grace_deadline")
+    move_clock(-24h)
+    if each(true, false) {
+      kill()
+      start([])
+    }
+
+    expect used(admin, "ann") == 250
+    expect admin.get("/users/ann").text_at("grace_deadline") == deadline
+
+    now = lab.now()
+    receipt = report_complete(fs1, `{"ann":0,"bo":500}`, now)
+    expect receipt.json_at("outdated") == "[]" and receipt.json_at("cleared") == `["cy"]`
+    expect lab.standing(fs1, "ann") == "within_quota" and lab.standing(fs1, "bo") == "at_hard_limit"
+    expect admin.get("/users/ann").json_at("grace_deadline") == "null"
+
+    expect report_all(fs1, `{"ann":250,"cy":50}`, now - 1m).json_at("outdated") == `["ann","cy"]`
+    expect used(admin, "ann") == 0 and used(admin, "cy") == 0
+  })
+}
+
+test "a report from four minutes ahead still makes the next one late" {
+  with_users((admin, fs1) => {
+    _ = report_all(fs1, `{"ann":250}`, lab.now() + 4m)
+    expect report_all(fs1, `{"ann":0}`).json_at("outdated") == `["ann"]`
+    expect used(admin, "ann") == 250
+  })
+}
