@@ -28,6 +28,7 @@ type Step =
   | report_complete(Server, User, Few, Age)
   | set_limits(User, Few)
   | pass_time
+  | toggle_clocks
   | manage(PlanStep)
   | upset(Upset)
 
@@ -44,7 +45,11 @@ type Upset =
   | replace_admin
   | restart
 
-data Figure { bytes: Int, measured: Int }
+// By this much, the service's and the file servers' clocks are either all fast, or all right. It's
+// little enough that the time can catch up with a figure from a fast clock.
+const fast_minutes = 200
+
+data Figure { bytes: Int, measured: Int }  // `measured` is in milliseconds.
 
 // The model is written from SPEC.md and NOTES.md, and shares nothing with the server.
 type Person {
@@ -72,19 +77,21 @@ type Model {
   plans: Map<Plan, Levels> = Map(),
   default: Plan? = none,
   left_out: User? = none,
-  complete_reports: List<(Server, Int)> = [],  // who sent each, and when it was measured
-  minute: Int = 0,
-  warnings: List<(User, Text)> = [],  // whom each was about, and where it went
+  complete_reports: Map<Server, Int> = Map(),  // when the newest from each was measured
+  minute: Int = 0,                             // by the service's clock
+  warnings: List<(User, Text)> = [],           // whom each was about, and where it went
+}
+
+// Returns whether a time that was saved makes a report late, at that minute.
+fn makes_late(saved: Int?, measured: Int, minute: Int) -> Bool {
+  saved is some(time) and measured < time and time <= (minute + 5) * 60_000
 }
 
 // Returns false if the user has a quota and the figure is outdated.
 fn Model.report(edit self, server: Server, user: User, figure: Figure) -> Bool {
   edit person = @people.get(user) else return true
-  if person.figures.get(server) is some(known) and figure.measured < known.measured { return false }
-  if @complete_reports.any(
-    ((sender, measured)) => sender == server and figure.measured < measured
-  ) {
-    return false
+  for saved in [person.figures.get(server)?.measured, @complete_reports.get(server)] {
+    if makes_late(saved, figure.measured, @minute) { return false }
   }
 
   person.figures[server] = figure
@@ -94,12 +101,18 @@ fn Model.report(edit self, server: Server, user: User, figure: Figure) -> Bool {
 // Takes a report's word that only `listed` have anything on that server, and returns who lost by
 // it.
 fn Model.complete(edit self, server: Server, listed: [User], measured: Int) -> List<User> {
-  @complete_reports.push((server, measured))
+  minute = @minute
+  if not makes_late(@complete_reports.get(server), measured, minute) {
+    @complete_reports[server] = measured
+  }
+
   var cleared = List<User>()
   for user in User.all.filter(user => not listed.has(user)) {
     edit person = @people.get(user) else continue
     used = person.used()
-    person.figures.retain((holder, figure) => holder != server or measured < figure.measured)
+    person.figures.retain(
+      (holder, figure) => holder != server or makes_late(figure.measured, measured, minute)
+    )
     if person.used() < used { cleared.push(user) }
   }
 
@@ -138,6 +151,7 @@ type Trial {
   logins: Map<User, TestClient> = Map(),
   model: Model = Model {},
   step_count: Int = 0,
+  clock_lead: Int = 0,  // in minutes
 }
 
 fn Trial.take_step(edit self, step: Step) {
@@ -152,6 +166,12 @@ fn Trial.take_step(edit self, step: Step) {
     :pass_time => {
       move_clock(40m)
       @model.minute += 40
+    }
+    :toggle_clocks => {
+      change = if @clock_lead == 0 { fast_minutes } else { -fast_minutes }
+      move_clock(1m * change)
+      @clock_lead += change
+      @model.minute += change
     }
     :manage(:set_plan(plan, choice)) => @set_plan(plan, levels[choice])
     :manage(:enroll(user, plan)) => @enroll(user, plan)
@@ -177,7 +197,7 @@ fn Trial.report(
   age: Int = 0,
   is_complete: Bool = false,
 ) {
-  measured = @step_count - age
+  measured = @clock_lead * 60_000 + @step_count - age
   var used_bytes = json.object(), added = List<Text>(), outdated = List<Text>()
   for (user, bytes) in figures {
     used_bytes = used_bytes.put(user.name, bytes)
@@ -284,7 +304,7 @@ fn Trial.replace_server(edit self, server: Server) {
     if edit @model.people.get(user) is some(person) { _ = person.figures.swap_remove(server) }
   }
 
-  @model.complete_reports.retain(((sender, _)) => sender != server)
+  _ = @model.complete_reports.swap_remove(server)
   successor = lab.add_server(@admin, server.name)
   expect lab.report(@servers[server], "ann", 4).status() == 401
   @servers[server] = successor

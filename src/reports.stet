@@ -82,6 +82,23 @@ fn take_report(caller: SignedIn<Text>, request: Request, sent: Report) -> Respon
 
     claim if sent.complete and sent.used_bytes.is_empty() { fails }
 
+    // Whatever a clock once said, a user's new figure is shut out only by a time that's at most
+    // five minutes ahead.
+    claim every api_keys.team_of(_, _) returned team {
+      every key: (Text, Text) {
+        if succeeds
+            and team == some(key.1)
+            and state.has_user(key.0)
+            and sent.used_bytes.get(key.0) is some(bytes) {
+          state.figures.row(key)?.bytes == some(bytes)
+            or ((old state).figures.row(key) is some(figure)
+              and sent.measured_at < figure.measured_at <= tx.now + 5m)
+            or ((old state).servers.row(key.1)?.complete_at is some(at)
+              and sent.measured_at < at <= tx.now + 5m)
+        }
+      }
+    }
+
     // Only a complete report shuts out older ones, and only those that are older than it.
     claim every name: Text {
       state.servers.row(name)?.complete_at == (old state).servers.row(name)?.complete_at
