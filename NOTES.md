@@ -14,7 +14,8 @@ There are none.
    time I can.
 5. My warnings go only to an address that I've confirmed.
 6. Only a file server's own key can report what I have on it, and only an admin can change my limits.
-7. A report that arrives late never replaces a newer one.
+7. A late report never replaces a newer one, unless the newer one's time is more than five minutes ahead
+   of the service's clock.
 8. My usage is the sum of my own figures, and of nobody else's.
 9. No other user learns my usage, limits or address, and no file server learns my address.
 10. Once an admin has been removed, no password or session of theirs works again.
@@ -42,6 +43,11 @@ There are none.
   that was measured after it. And once a server has sent a complete report, each figure from it that
   was measured earlier is `outdated`, even for a user who had none there. Such a late report still adds
   new names on the default plan, but with no figure.
+- A saved time that's more than five minutes ahead when a report arrives doesn't make that report late,
+  or stop it from clearing a figure. Such a figure counts until it's replaced or cleared. If it's still
+  there when the clock comes within five minutes, it makes reports late again for those minutes, and so
+  does the time of such a complete report, until another replaces it. The times that it had replaced
+  are forgotten. Correcting a clock moves no deadline.
 - A complete report with no names gets 400. Any name will do, even one that has no quota. A `complete`
   of null gets 400.
 - A deadline that has passed stays until usage is below the rearm level. So a user who cleans up only

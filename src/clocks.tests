@@ -47,3 +47,16 @@ test "a report from four minutes ahead still makes the next one late" {
     expect used(admin, "ann") == 250
   })
 }
+
+test "a fast figure counts until it's replaced, and its deadline stays where it was" {
+  with_users((admin, fs1) => {
+    move_clock(24h)
+    _ = report_complete(fs1, `{"ann":150,"cy":50}`)
+    deadline = admin.get("/users/ann").text_at("grace_deadline")
+    move_clock(-24h)
+
+    expect report_all(fs1, `{"ann":160,"bo":5}`).json_at("outdated") == "[]"
+    expect ["ann", "bo", "cy"].map(user => used(admin, user)) == [160, 5, 50]
+    expect admin.get("/users/ann").text_at("grace_deadline") == deadline
+  })
+}

@@ -6,10 +6,7 @@ import server/http { Request, Response, SignedIn }
 import server/saved_state
 import server/verbs { Verbs }
 import ./quota { ByteCount, Quota, Standing }
-import ./state { database, Name, State }
-
-// A figure from further ahead than this would shut out the true ones that follow it.
-const max_clock_lead = 5m
+import ./state { database, max_clock_lead, Name, State }
 
 pub fn add_routes(edit router: http.Router<Text>) {
   // The body has room for every user, each with the longest name and figure.

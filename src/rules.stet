@@ -103,23 +103,29 @@ pub State is saved_state.Stored {
 
     // A complete report counts as a figure for everyone on its server.
     in_order = figures.all_changes(before.figures, ((_, server), was, now) => match (was, now) {
-      (_, some(later)) => not before.is_superseded(server, later.measured_at)
-        and (was?.measured_at else later.measured_at) <= later.measured_at
+      (_, some(later)) => gives_way(before.complete_at(server), later.measured_at, tx.now)
+        and gives_way(was?.measured_at, later.measured_at, tx.now)
       (some(removed), none) => by_admin
-        or (after.complete_at(server) is some(complete_at) and removed.measured_at <= complete_at)
+        or (after.complete_at(server) is some(complete_at)
+          and gives_way(removed.measured_at, complete_at, tx.now))
       (none, none) => true
     })
 
-    kept_order = tx.keeps_rule("an older figure never replaces a newer one", in_order)
+    kept_order = tx.keeps_rule(
+      "an older figure never replaces a newer one, unless that is far ahead",
+      in_order,
+    )
     proved require kept_order
 
     times_advance = servers.all_changes(before.servers, (_, was, now) => {
       earlier = was?.complete_at else return true
-      now is none or (now?.complete_at is some(later) and earlier <= later)
+      now is none or (now?.complete_at is some(later) and gives_way(earlier, later, tx.now))
     })
 
-    kept_times =
-      tx.keeps_rule("the time of a server's newest complete report never goes back", times_advance)
+    kept_times = tx.keeps_rule(
+      "a server's newest complete report gets no older, unless it's far ahead",
+      times_advance,
+    )
     proved require kept_times
 
     tx.guard_rule(
@@ -146,6 +152,12 @@ pub State is saved_state.Stored {
       proved require if before.follows_plans() { after.follows_plans() }
     }
   }
+}
+
+// Whether what was saved with that time may be replaced by something that was measured at this one.
+fn gives_way(saved: Moment?, measured_at: Moment, now: Moment) -> Bool {
+  time = saved else return true
+  time <= measured_at or time > now + 5m
 }
 
 // Returns the file server whose key the change is made with. It doesn't trust the route to say.

@@ -13,6 +13,9 @@ pub const admin_role = 1
 pub const max_users = 10_000
 const max_servers = 100
 
+// A time from further ahead than this would shut out the true figures that follow it.
+pub const max_clock_lead = 5m
+
 const name_characters = ascii_set_where(c => c.is_letter() or c.is_digit() or "._-@".has(c))
 
 // A user's login name on the file servers, or a plan's or a file server's name.
@@ -146,7 +149,7 @@ pub fn State.record_report(
 ) -> List<Text> {
   // Each figure for a user is kept, unless that server has sent a newer one, and no other changes.
   claim every key: (Text, Text) {
-    @figures.row(key) == (old self).figure_after(key, server, measured_at, used_bytes)
+    @figures.row(key) == (old self).figure_after(key, server, measured_at, used_bytes, tx.now)
   }
 
   claim every user: Text {
@@ -165,7 +168,7 @@ pub fn State.record_report(
   claim if (old self).adds_up() { @adds_up() }
 
   @servers.put(server, FileServer { last_report_at: tx.now, complete_at: @complete_at(server) })
-  is_superseded = @is_superseded(server, measured_at)
+  is_superseded = @complete_at(server) is some(saved) and is_newer(saved, measured_at, tx.now)
   var outdated = List<Text>()
   for user, bytes in used_bytes {
     // A report names each user once, so no quota takes two steps in one change.
@@ -184,7 +187,7 @@ pub fn State.record_report(
         == if _rest.has(key.0) {
           (old @figures).row(key)
         } else {
-          (old self).figure_after(key, server, measured_at, used_bytes)
+          (old self).figure_after(key, server, measured_at, used_bytes, tx.now)
         }
     }
 
@@ -206,11 +209,13 @@ spec fn State.figure_after(
   server: Str,
   measured_at: Moment,
   used_bytes: Map<Text, ByteCount>,
+  now: Moment,
 ) -> Figure? {
   known = @figures.row(key)
   bytes = used_bytes.get(key.0) else return known
-  is_late = (known is some(figure) and measured_at < figure.measured_at)
-    or (@servers.row(server)?.complete_at is some(complete_at) and measured_at < complete_at)
+  is_late = (known is some(figure) and measured_at < figure.measured_at <= now + 5m)
+    or (@servers.row(server)?.complete_at is some(complete_at)
+      and measured_at < complete_at <= now + 5m)
   if key.1 == server and @has_user(key.0) and not is_late {
     Figure { bytes, measured_at }
   } else {
@@ -220,9 +225,10 @@ spec fn State.figure_after(
 
 fn State.complete_at(self, server: Str) -> Moment? { @servers.get(server)?.complete_at }
 
-// Returns whether the server has sent a complete report that was measured after this time.
-fn State.is_superseded(self, server: Str, measured_at: Moment) -> Bool {
-  @complete_at(server) is some(complete_at) and complete_at > measured_at
+// Returns whether a saved time makes a report late. One that would be refused now can only have
+// come from a clock that was fast, and has since been put right.
+fn is_newer(saved: Moment, measured_at: Moment, now: Moment) -> Bool {
+  measured_at < saved <= now + max_clock_lead
 }
 
 // Returns false, and changes nothing, if the server has already sent a newer figure. Of two with
@@ -235,7 +241,10 @@ fn State.record_figure(edit self, edit tx: Tx, user: Str, server: Str, figure: F
   }
 
   previous = @figures.get((user, server))
-  if previous is some(known) and known.measured_at > figure.measured_at { return false }
+  if previous is some(known) and is_newer(known.measured_at, figure.measured_at, tx.now) {
+    return false
+  }
+
   @figures.put((user, server), figure)
   growth = figure.bytes - (previous?.bytes else 0)
   if growth != 0 { @add_usage(edit tx, user, growth) }
@@ -256,7 +265,7 @@ pub fn State.clear_unlisted(
   // Just the figures that are left out are removed, and each user's quota follows.
   claim every key: (Text, Text) {
     @figures.row(key)
-      == if was.is_left_out(key, server, measured_at, used_bytes) {
+      == if was.is_left_out(key, server, measured_at, used_bytes, tx.now) {
         none
       } else {
         was.figures.row(key)
@@ -275,13 +284,18 @@ pub fn State.clear_unlisted(
   }
 
   claim @servers.differs_only_at(was.servers, server)
-  claim @servers.row(server)?.complete_at is some(complete_at)
-    and complete_at >= measured_at
-    and (complete_at == measured_at or was.servers.row(server)?.complete_at == some(complete_at))
+  claim @servers.row(server)?.complete_at == some(
+    if was.servers.row(server)?.complete_at is some(saved) and measured_at < saved <= tx.now + 5m {
+      saved
+    } else {
+      measured_at
+    }
+  )
 
   claim if was.adds_up() { @adds_up() }
 
-  newest = max(measured_at, @complete_at(server) else measured_at)
+  previous = @complete_at(server) else measured_at
+  newest = if is_newer(previous, measured_at, tx.now) { previous } else { measured_at }
   if not @servers.update(server, row => { row.complete_at = newest }) {
     panic("the server has reported")
   }
@@ -291,11 +305,12 @@ pub fn State.clear_unlisted(
   for done, user in users {
     invariant every key: (Text, Text) {
       @figures.row(key)
-        == if users[..done].has(key.0) and was.is_left_out(key, server, measured_at, used_bytes) {
-          none
-        } else {
-          was.figures.row(key)
-        }
+        == if users[..done].has(key.0)
+            and was.is_left_out(key, server, measured_at, used_bytes, tx.now) {
+              none
+            } else {
+              was.figures.row(key)
+            }
     }
 
     invariant every other: Text {
@@ -322,7 +337,7 @@ pub fn State.clear_unlisted(
 
     if used_bytes.has(user) { continue }
     figure = @figures.get((user, server)) else continue
-    if figure.measured_at > measured_at { continue }  // The report is late, and this is newer.
+    if is_newer(figure.measured_at, measured_at, tx.now) { continue }
     @figures.remove((user, server))
     @add_usage(edit tx, user, -figure.bytes)
     if figure.bytes > 0 { cleared.push(user) }
@@ -338,12 +353,13 @@ spec fn State.is_left_out(
   server: Str,
   measured_at: Moment,
   used_bytes: Map<Text, ByteCount>,
+  now: Moment,
 ) -> Bool {
   key.1 == server
     and @quotas.row(key.0) is not none
     and not used_bytes.has(key.0)
     and @figures.row(key) is some(figure)
-    and figure.measured_at <= measured_at
+    and (figure.measured_at <= measured_at or figure.measured_at > now + 5m)
 }
 
 // Losing a figure acts on a user's quota as any other fall in their usage would.
@@ -356,7 +372,7 @@ spec fn State.quota_after_clearing(
   now: Moment,
 ) -> Quota? {
   quota = try @quotas.row(user)
-  if not @is_left_out((user, server), server, measured_at, used_bytes) { return quota }
+  if not @is_left_out((user, server), server, measured_at, used_bytes, now) { return quota }
   figure = try @figures.row((user, server))
   quota.updated(quota.limits, try Usage.of(quota.used_bytes - figure.bytes), now)
 }

@@ -48,9 +48,9 @@ fn with_keys(scene: fn(Keys)) {
   })
 }
 
-// Returns whether the rules let `caller` make this edit, an hour after Ann went above soft. The
-// caller is "admin", a file server's name, or else an id.
-fn Keys.allow(self, caller: Str, make_edit: fn(edit State)) -> Bool {
+// Returns whether the rules let `caller` make this edit, by default an hour after Ann went above
+// soft. The caller is "admin", a file server's name, or else an id.
+fn Keys.allow(self, caller: Str, now: Moment = later, make_edit: fn(edit State)) -> Bool {
   var before = State {}
   restart(edit before, "ann", 150, start)
   restart(edit before, "bo", 0, start)
@@ -64,7 +64,7 @@ fn Keys.allow(self, caller: Str, make_edit: fn(edit State)) -> Bool {
 
   role = if caller == "admin" { admin_role } else { 0 }
   var after = copy before
-  var tx = saved_state.fake_tx(@caller_ids.get(caller) else caller, later, role)
+  var tx = saved_state.fake_tx(@caller_ids.get(caller) else caller, now, role)
   tx.members = copy @members
   make_edit(edit after)
   saved_state.run_rules(before, after, edit tx)
@@ -211,6 +211,20 @@ test "a late report never undoes a complete one" {
       add_cy(edit state, "student")
       restart(edit state, "cy", 5, at)
     })
+  })
+}
+
+test "a saved time gives way to an older one only if it's more than five minutes ahead" {
+  with_keys(keys => {
+    lead = each(5m, 5m + 1ms)
+    expect (lead > 5m)
+      == keys.allow("fs1", start - lead, state => restart(edit state, "bo", 5, start - 1ms))
+    expect (lead > 5m)
+      == keys.allow("fs1", start - lead, state => state.figures.remove(("bo", "fs1")))
+
+    now = start - 1m - lead
+    expect (lead > 5m) == keys.allow("fs1", now, state => note_complete(edit state, now))
+    expect (lead > 5m) == keys.allow("fs1", now, state => restart(edit state, "bo", 5, now))
   })
 }
 
