@@ -46,3 +46,20 @@ test "retiring a server ends its keys, and frees what users had on it" with scen
     expect admin.delete("/servers/fs1").status() == 404
   })
 }
+
+test "a new name that differs from a server's only in case is refused" with scenarios {
+  with_server(() => {
+    admin = log_in("root")
+    _ = lab.add_key(admin, "fs1")
+    listed = admin.get("/servers").body
+    refused = lab.add_key(admin, "FS1")
+    expect refused.status() == 409 and refused.text_at("message").contains("fs1")
+    expect admin.post("/servers/FS1/keys", `{"password":"a wrong guess"}`).status() == 403
+    expect admin.get("/servers").body == listed
+
+    for server in ["fs1", "fs2"] { expect lab.add_key(admin, server).status() == 201 }
+    expect admin.delete("/servers/fs1").status() == 204
+    expect lab.add_key(admin, "FS1").status() == 201
+    expect admin.get("/servers").int_at("servers.0.keys.size") == 1
+  })
+}
