@@ -58,6 +58,19 @@ pub State is saved_state.Stored {
       servers.all_changes(before.servers, (_, was, now) => (was is none) == (now is none))
     tx.guard_rule("only an admin adds or removes a file server", by_admin or servers_kept)
 
+    // Servers from before this rule may differ only in case, so it asks only about new ones.
+    names_differ = servers.all_changes(before.servers, (server, was, _) => {
+      was is not none
+        or servers.all()
+          .keys()
+          .all(other => other == server or other.lower_ascii() != server.lower_ascii())
+    })
+
+    tx.guard_rule(
+      "a new file server's name differs from the others by more than case",
+      names_differ,
+    )
+
     removals_kept =
       removed_admins.all_changes(before.removed_admins, (_, _, now) => by_admin and now is not none)
     kept_removals =

@@ -1,3 +1,4 @@
+import tasks
 import server/scenarios
 import ./lab { log_in, with_server }
 
@@ -61,5 +62,39 @@ test "a new name that differs from a server's only in case is refused" with scen
     expect admin.delete("/servers/fs1").status() == 204
     expect lab.add_key(admin, "FS1").status() == 201
     expect admin.get("/servers").int_at("servers.0.keys.size") == 1
+  })
+}
+
+type Letter = a | b
+type Spelling = [(Letter, Bool); 2]  // each letter, and whether it's a capital
+
+test "however its name is typed, a server is added once" (typed: [Spelling; 6]) with scenarios {
+  with_server(() => {
+    admin = log_in("root")
+    names = typed.map(
+      letters => letters
+        .map(((letter, is_capital)) => {
+          if is_capital { letter.name.upper_ascii() } else { copy letter.name }
+        })
+        .join("@")
+    )
+    var added = Map<Text, Text>()  // by its lower case
+    for name in names {
+      first = added.get_or_insert(name.lower_ascii(), name)
+      reply = lab.add_key(admin, name)
+      expect reply.status() == if name == first { 201 } else { 409 }
+      expect name == first or reply.text_at("message").contains(first)
+    }
+
+    expect admin.get("/servers").int_at("servers.size") == added.size
+  })
+}
+
+test "two spellings that are sent at once add one server" with scenarios {
+  with_server(() => {
+    admin = log_in("root")
+    replies = simulate(only: [], () => tasks.map(["fs1", "FS1"], name => lab.add_key(admin, name)))
+    expect replies.map(reply => reply.status()).sorted() == [201, 409]
+    expect admin.get("/servers").int_at("servers.size") == 1
   })
 }

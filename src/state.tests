@@ -254,6 +254,19 @@ test "only an admin adds or removes a file server" {
   })
 }
 
+test "a new file server's name differs from the others by more than case" {
+  with_keys(keys => {
+    for name in ["FS1", "fS2", "FS3", "fs10"] {
+      expect (name == "FS3" or name == "fs10")
+        == keys.allow("admin", state => state.servers.put(name, FileServer {}))
+    }
+
+    expect not keys.allow("admin", state => {
+      for name in ["nas", "NAS"] { state.servers.put(name, FileServer {}) }
+    })
+  })
+}
+
 test "only an admin removes an admin, and it's for good" {
   with_keys(keys => {
     caller = each("admin", "ann's id", "fs1", "")
