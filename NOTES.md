@@ -103,6 +103,8 @@ There are none.
   `..`, which no path can name. Case matters for quotas and plans but not for logging in, so of `ann`
   and `Ann` only one can be invited. A user who has an admin's name can't be until that admin is
   removed, and then joins as an ordinary user.
+- A new file server's name that differs from an existing one's only in case gets 409, once the password
+  has been checked. Servers that already differ only in case go on working, and can get new keys.
 - Admins are added only through the settings, and each name only once, so a restart doesn't bring a
   removed admin back. They're listed in order of name, ignoring case.
 - Any admin may remove any other, whose name is matched as it is for logging in. The caller's password

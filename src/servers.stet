@@ -7,7 +7,7 @@ import server/api_keys
 import server/http { Request, Response, Staff }
 import server/members
 import server/verbs { Verbs }
-import ./state { database, FileServer, Name }
+import ./state { database, Name }
 
 pub fn add_routes(edit router: http.Router<Text>) {
   router.read("GET /servers", list)
@@ -47,7 +47,7 @@ fn add_key(admin: Staff<Text>, request: Request, server: Name, new: NewKey) -> R
     password_grace: 0s,
     rights: :team(server),
     (state, _, key) => {
-      if not state.servers.has(server) { state.servers.insert(server, FileServer {}) }
+      state.add_server_if_new(server)
       http.json_of(201, key)
     },
   )

@@ -1,6 +1,7 @@
 // The stored data, and the changes that routes make to it.
 part enrollment, rules, validity
 
+import error
 import json { Json }
 import unicode
 import server/api_keys
@@ -409,6 +410,20 @@ pub fn State.remove_user(edit self, user: Str) {
   }
 
   prove every ((owner, _), _) in @figures.entries() { owner != user }
+}
+
+// Fails with 409 at a slip in the case of a server's name, which would count its users twice.
+pub fn State.add_server_if_new(edit self, server: Name) {
+  if @servers.has(server) { return }
+  for existing in @servers.all().keys() {
+    if existing.equals_no_case_ascii(server) {
+      // That's a Name, which an admin chose, so it's safe in a reply and in the log.
+      message = error.any_text("That name differs only in case from the file server {existing}")
+      fail error.conflict(message, code: "name_taken")
+    }
+  }
+
+  @servers.insert(server, FileServer {})
 }
 
 // What users had on that server no longer counts against them.

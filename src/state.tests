@@ -54,7 +54,9 @@ fn Keys.allow(self, caller: Str, now: Moment = later, make_edit: fn(edit State))
   var before = State {}
   restart(edit before, "ann", 150, start)
   restart(edit before, "bo", 0, start)
-  for server in ["fs1", "fs2"] { before.servers.put(server, FileServer {}) }
+
+  // Older data may have names that differ only in case, and those servers go on working.
+  for server in ["fs1", "FS1", "fs2"] { before.servers.put(server, FileServer {}) }
   note_complete(edit before, start - 1m)
   before.add_account("ann", "ann's id")
   before.note_removed_admin("kim", start)
@@ -256,7 +258,7 @@ test "only an admin adds or removes a file server" {
 
 test "a new file server's name differs from the others by more than case" {
   with_keys(keys => {
-    for name in ["FS1", "fS2", "FS3", "fs10"] {
+    for name in ["Fs1", "fS2", "FS3", "fs10"] {
       expect (name == "FS3" or name == "fs10")
         == keys.allow("admin", state => state.servers.put(name, FileServer {}))
     }
@@ -265,6 +267,14 @@ test "a new file server's name differs from the others by more than case" {
       for name in ["nas", "NAS"] { state.servers.put(name, FileServer {}) }
     })
   })
+}
+
+test "servers that already differ only in case can each get a key" {
+  var state = State {}
+  for server in ["fs1", "FS1"] { state.servers.insert(server, FileServer {}) }
+  state.add_server_if_new(each("fs1", "FS1"))
+  expect state.add_server_if_new("Fs1") fails error.Error { status: 409, .. }
+  expect state.servers.size() == 2
 }
 
 test "only an admin removes an admin, and it's for good" {
@@ -301,7 +311,7 @@ test "there are at most 10,000 users and 100 file servers" {
     })
 
     expect (extra == 0) == keys.allow("admin", state => {
-      for i in 2..100 + extra { state.servers.put("{i}", FileServer {}) }
+      for i in 3..100 + extra { state.servers.put("{i}", FileServer {}) }
     })
   })
 }
