@@ -228,3 +228,60 @@ test "a warning goes to the mailbox that got the code, however it's spelled" wit
     expect since.places_reached("(101 bytes)") == since.places_reached(code)
   })
 }
+
+// Brings the relay back, and returns the one mail that the address then gets.
+fn delayed_warning(since: scenarios.Checkpoint, address: Str) -> scenarios.Reply {
+  set_peer("smtp", :ok)
+  wait(15m, jumps: 15)
+  mails = since.outgoing_calls("MAIL {address}")
+  expect mails.size == 1
+  last_as_reply(mails)
+}
+
+test "a delayed warning has the limits that were raised meanwhile" with scenarios {
+  with_ann(Cast { admin, fs1, .. } => {
+    since = checkpoint()
+    set_peer("smtp", :down)
+    report_each(fs1, [250])
+    _ = lab.set_limits(admin, "ann", 80, 1_000, 2_000)
+
+    mail = delayed_warning(since, "ann@example.com")
+    for untrue in ["(100 bytes)", "(200 bytes)", "can't write", "You're over"] {
+      expect not mail.contains(untrue)
+    }
+
+    for fact in [
+      "is using 250 B",
+      "no longer over its soft limit of 1000 B (1,000 bytes)",
+      "You can write",
+      "deadline stays until you clean up to below 80 B",
+    ] {
+      expect mail.body.contains(fact)
+    }
+  })
+}
+
+test "a delayed warning says that grace has ended, and none asks for less than 0" with scenarios {
+  with_ann(Cast { admin, fs1, .. } => {
+    for user in ["bo", "cy"] {
+      give_address(lab.add_user(admin, user), "{user}@example.com")
+    }
+
+    _ = admin.put("/users/bo", lab.limits_json(80, 100, 200, grace: 2))
+    _ = lab.set_limits(admin, "cy", 0, 100, 200)
+    since = checkpoint()
+    set_peer("smtp", :down)
+    _ = lab.report_all(fs1, `{"bo":150,"cy":150}`)
+    wait(3s)
+    _ = report(fs1, "bo", 160)
+
+    his = delayed_warning(since, "bo@example.com").body
+    for fact in ["is using 160 B", "grace period ended", "You can't write"] {
+      expect his.contains(fact)
+    }
+
+    hers = delayed_warning(since, "cy@example.com").body
+    expect hers.contains("You can write until your deadline") and hers.contains("ask an admin")
+    expect not hers.contains("below")
+  })
+}
