@@ -285,3 +285,98 @@ test "a delayed warning says that grace has ended, and none asks for less than 0
     expect not hers.contains("below")
   })
 }
+
+// Checks all that a warning says against what its user is shown now.
+fn expect_true(mail: Str, user: TestClient) {
+  me = user.get("/me")
+  (used, soft) = (me.int_at("used_bytes"), me.int_at("limits.soft_bytes"))
+  (rearm, hard) = (me.int_at("limits.rearm_bytes"), me.int_at("limits.hard_bytes"))
+  for (name, bytes) in [("using", used), ("soft limit of", soft), ("hard limit of", hard)] {
+    expect mail.contains("{name} {bytes} B ({bytes} bytes)")
+  }
+
+  may_write = me.json_at("may_write") == "true"
+  deadline = me.text_at("grace_deadline")
+  has_passed = deadline <= "{lab.now()}"
+  for (words, is_true) in [
+    ("You're over", used > soft),
+    ("is over its soft limit", used > soft),
+    ("no longer over its soft limit", used <= soft),
+    ("You can write", may_write),
+    ("You can't write", not may_write),
+    ("until your deadline", me.text_at("standing") == "in_grace"),
+    ("you've reached your hard limit", used >= hard),
+    ("ends at {deadline}", not has_passed),
+    ("ended at {deadline}", has_passed),
+    ("below {rearm} B", rearm > 0),
+    ("ask an admin", rearm == 0),
+  ] {
+    expect (words, mail.contains(words)) == (words, is_true)
+  }
+}
+
+// None of these takes Ann below her rearm level, so her warning is still wanted.
+type Level = Int where 0 <= it <= 4
+type Meanwhile = use(Level) | set_limits(Level) | pass_deadline
+
+fn Cast.apply(self, change: Meanwhile) {
+  match change {
+    :use(level) => _ = report(@fs1, "ann", [80, 100, 101, 150, 200][level])
+    :set_limits(level) => {
+      (rearm, soft, hard) =
+        [(0, 100, 200), (80, 150, 150), (70, 900, 990), (0, 1, 100), (50, 90, 300)][level]
+      _ = lab.set_limits(@admin, "ann", rearm, soft, hard)
+    }
+    :pass_deadline => scenarios.move_clock(1h)
+  }
+}
+
+test "whatever changes while a warning waits, it's true when it's sent" (changes: [Meanwhile; 3])
+    with scenarios {
+  set_time_limit(2m)
+  with_ann(cast => {
+    since = checkpoint()
+    set_peer("smtp", each(:down, :status(550)))
+    report_each(cast.fs1, [120])
+    for change in changes { cast.apply(change) }
+    mail = delayed_warning(since, "ann@example.com")
+    expect_true("{mail.header("subject")}\n{mail.body}", cast.ann)
+  })
+}
+
+test "a slow relay isn't given a warning that has stopped being true" with scenarios {
+  with_ann(cast => {
+    lab.take_over_relay()
+    _ = report(cast.fs1, "ann", 120)
+    for reply in ["220 relay", "250 relay", "250 ok", "250 ok"] { _ = lab.say_as_relay(reply) }
+    cast.apply(each(:use(3), :set_limits(2), :pass_deadline))
+    expect not lab.say_as_relay("354 go on").ends_with("\r\n.\r\n")
+
+    expect lab.calls_relay_within(1s)
+    for reply in ["250 relay", "250 ok", "250 ok"] { _ = lab.say_as_relay(reply) }
+    mail = lab.say_as_relay("354 go on")
+    expect mail.ends_with("\r\n.\r\n")
+    expect_true(mail.replace("=\r\n", ""), cast.ann)  // A long line is sent in pieces.
+  })
+}
+
+test "a copy keeps its Message-ID, though its words have changed" with scenarios {
+  with_ann(cast => {
+    lab.take_over_relay()
+    _ = report(cast.fs1, "ann", 120)
+    var ids = Set<Text>()
+    for level in [3, 4] {
+      expect lab.calls_relay_within(1m)  // This hangs up before the last copy was confirmed.
+      for reply in ["250 relay", "250 ok", "250 ok"] { _ = lab.say_as_relay(reply) }
+      mail = lab.say_as_relay("354 go on")
+      expect_true(mail.replace("=\r\n", ""), cast.ann)
+      for line in mail.lines() {
+        if line.starts_with("Message-ID:") { ids.add(line) }
+      }
+
+      cast.apply(:use(level))
+    }
+
+    expect ids.size == 1
+  })
+}
