@@ -30,6 +30,7 @@ There are none.
 16. A report never changes my figure on another server.
 17. A report that isn't complete, or is refused, clears nobody.
 18. The relay's refusal of someone else's address never delays my mail.
+19. A warning is true when it's sent.
 
 ## Other rules
 
@@ -92,8 +93,12 @@ There are none.
   puts it off for five minutes, and a code is tried for an hour. A 530 that comes earlier is a refused
   login, which pauses the mail for a minute and drops none. A relay that hangs, or hangs up before it has
   answered every command that it was sent, may be taken for one that's down, which slows the mail.
+- A warning gives its user's usage and limits, and whether they can write, as they are when it's sent. It
+  says so if they're no longer above soft, or their deadline has passed. With a rearm level of 0, it says
+  to ask an admin. If any of that changes while the relay is taking the mail, it's withdrawn before its
+  last line, and written again at once. So it waits for a try during which nothing changes.
 - If the service or its connection dies just as the relay takes a warning, it may be sent again. The
-  copy has the same Message-ID, which lets a mailbox hide it.
+  copy has the same Message-ID, even if its words have changed, which lets a mailbox hide it.
 - A user's address stays until they confirm another or remove it, even through a new invitation. It's
   kept in lower case.
 - A user may ask for ten codes an hour, and then gets 429. One spelling of an address is mailed at most

@@ -25,10 +25,10 @@ pub fn add_routes(edit router: http.Router<Text>, mailer: Mailer) {
 
 // This is the only mail that an unconfirmed address gets.
 fn send_code(mailer: Mailer, address: smtp.Address, code: Str) {
-  claim before Mailer.send(_, to, _, body, _) { to == address and body == code_text(code) }
+  claim before Mailer.send(_, to, _, body, _, _) { to == address and body == code_text(code) }
 
   subject = "Confirm your address for disk quota warnings"
-  jobs.require_sent(mailer.send(address, subject, code_text(code)))
+  jobs.require_sent(mailer.send(address, subject, code_text(code), "", () => true))
 }
 
 fn code_text(code: Str) -> Text {

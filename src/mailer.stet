@@ -23,22 +23,25 @@ pub fn from_settings() -> Mailer {
   Mailer { relay, sender }
 }
 
-// Makes one try, for a job. Pass a `key` only if every try sends the same text, and mailboxes can
-// then hide a second copy.
+// Makes one try, for a job. Mailboxes may hide a second mail with the same `key`, so pass "" unless
+// one copy is as good as another. A relay can be slow, so `is_still_true` is asked just before the
+// mail's last line. If it says no, the relay discards the mail, and the job starts again at once.
 pub fn Mailer.send(
   self,
   to: smtp.Address,
   subject: Str,
   text: Str,
-  key: Str = "",
+  key: Str,
+  is_still_true: fn() -> Bool,
 ) -> Verdict<Text> {
-  claim never uses network except [mail.try_send_smtp]
-  claim mail.try_send_smtp.calls.size <= 1
-  claim if result is :done(_) { mail.try_send_smtp returned :done(_) }
-  claim before mail.try_send_smtp(_, sent_key, sent, _, _) {
+  claim never uses network except [mail.try_send_smtp_if]
+  claim mail.try_send_smtp_if.calls.size <= 1
+  claim if result is :done(_) { mail.try_send_smtp_if returned :done(_) }
+  claim before mail.try_send_smtp_if(_, sent_key, sent, _, _, _) {
     sent.to.map(mailbox => mailbox.address) == [to]
       and sent.cc.is_empty()
       and sent.bcc.is_empty()
+      and sent.subject == subject
       and sent.text == text
       and sent_key == key
   }
@@ -50,7 +53,13 @@ pub fn Mailer.send(
     text,
   }
 
-  sparing_others(mail.try_send_smtp(@relay, key, message))
+  var is_stale = false
+  verdict = mail.try_send_smtp_if(@relay, key, message, () => {
+    is_stale = not is_still_true()
+    not is_stale
+  })
+
+  if is_stale { :retry(jobs.again_in(0s)) } else { sparing_others(verdict) }
 }
 
 // A queue slows down while its jobs fail, and pauses at a 530, which the library takes for a

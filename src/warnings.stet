@@ -7,12 +7,16 @@ import server/http
 import server/jobs
 import server/saved_state { Tx }
 import ./mailer { Mailer, put_off }
-import ./quota { Limits, Quota }
+import ./quota { Quota }
 import ./state { database, State }
 
-// The facts at the crossing, so that every try sends the same text.
-data Warning { user: Text, used_bytes: Int, limits: Limits, deadline: Moment }
-Warning is Json { is_saved = true }
+// This says which crossing is to be mailed. The words are written when it's sent.
+data Warning { user: Text, deadline: Moment }
+
+Warning is Json {
+  is_saved = true
+  removed = ["used_bytes", "limits"]
+}
 
 data Warnings {}
 
@@ -22,11 +26,10 @@ Warnings is jobs.Queue {
 }
 
 fn Warning.new(user: Str, quota: Quota) -> Warning {
-  claim result.user == user and result.used_bytes == quota.used_bytes
-  claim result.limits == quota.limits and some(result.deadline) == quota.grace_deadline
+  claim result.user == user and some(result.deadline) == quota.grace_deadline
 
   deadline = quota.grace_deadline else panic("a crossing sets a deadline")
-  Warning { user, used_bytes: quota.used_bytes, limits: quota.limits, deadline }
+  Warning { user, deadline }
 }
 
 pub fn queue(edit tx: Tx, user: Str, quota: Quota) {
@@ -50,14 +53,17 @@ pub fn add_sender(edit router: http.Router<Text>, mailer: Mailer) {
 }
 
 fn send(mailer: Mailer, job: jobs.Job<Warning>) {
-  // A try mails this warning, at most once, to the address that its user has now.
+  // A try mails this warning, at most once, as its user's quota and address are now.
   claim Mailer.send.calls.size <= 1
-  claim before Mailer.send(_, mailed_to, _, body, key) {
+  claim before Mailer.send(_, mailed_to, title, body, key, _) {
     last saved_state.Database<State>.state returned state
+      and last Clock.now returned now
       and is_wanted(state, job.value)
       and state.accounts.row(job.value.user)?.address is some(confirmed)
       and smtp.Address.parse_international(confirmed) == some(mailed_to)
-      and body == text(job.value)
+      and state.quotas.row(job.value.user) is some(quota)
+      and title == subject(quota)
+      and body == text(job.value, quota, now)
       and key == job.idempotency_key
   }
 
@@ -71,9 +77,12 @@ fn send(mailer: Mailer, job: jobs.Job<Warning>) {
   claim never uses jobs.give_up except [jobs.require_sent]
   claim before jobs.require_sent(verdict) { verdict is not :give_up(_, _) }
 
-  address = recipient(database.state(), job.value) else return
-  to = smtp.Address.parse_international(address) else panic("a confirmed address is valid")
-  sent = mailer.send(to, "You're over your disk quota", text(job.value), key: job.idempotency_key)
+  draft = draft_of(job.value, database.state(), Clock.now()) else return
+  to = smtp.Address.parse_international(draft.address) else panic("a confirmed address is valid")
+  sent = mailer.send(to, draft.subject, draft.text, job.idempotency_key, () => {
+    draft_of(job.value, database.state(), Clock.now()) == some(draft)
+  })
+
   jobs.require_sent(match sent {
     // A relay words a full mailbox or a sending limit as it does a bad address, and those pass.
     :give_up(refusal, _) => :retry(put_off(refusal, 10m))
@@ -89,30 +98,52 @@ spec fn is_wanted(state: State, warning: Warning) -> Bool {
     and state.accounts.row(warning.user)?.address is not none
 }
 
-fn recipient(state: State, warning: Warning) -> Text? {
-  claim (result is not none) == is_wanted(state, warning)
-  claim if result is not none { result == state.accounts.row(warning.user)?.address }
+data Draft { address: Text, subject: Text, text: Text }
 
-  if state.quotas.get(warning.user)?.grace_deadline != some(warning.deadline) { return none }
-  state.accounts.get(warning.user)?.address
+fn draft_of(warning: Warning, state: State, now: Moment) -> Draft? {
+  claim (result is not none) == is_wanted(state, warning)
+
+  quota = try state.quotas.get(warning.user)
+  if quota.grace_deadline != some(warning.deadline) { return none }
+  address = try state.accounts.get(warning.user)?.address
+  Draft { address, subject: subject(quota), text: text(warning, quota, now) }
 }
 
-fn text(warning: Warning) -> Text {
-  Warning { user, used_bytes, limits, deadline } = warning
-  hard_limit = if used_bytes >= limits.hard_bytes {
-    "You can't write now, because you've also reached your hard limit of"
+fn subject(quota: Quota) -> Text {
+  if quota.used_bytes > quota.limits.soft_bytes {
+    "You're over your disk quota"
   } else {
-    "You'll be blocked at once if you reach your hard limit of"
+    "You were over your disk quota"
+  }
+}
+
+fn text(warning: Warning, quota: Quota, now: Moment) -> Text {
+  limits = quota.limits
+  over = if quota.used_bytes > limits.soft_bytes { "over" } else { "no longer over" }
+  writing = match quota.standing(now) {
+    :within_quota =>
+      "You can write now, but you'll be blocked at once if you reach your hard limit of"
+    :in_grace => "You can write until your deadline, but you'll be blocked at once if you reach your hard limit of"
+    :grace_expired =>
+      "You can't write now, because your grace has ended, though you're below your hard limit of"
+    :at_hard_limit => "You can't write now, because you've reached your hard limit of"
+  }
+
+  ends = if now < warning.deadline { "ends" } else { "ended" }
+  clearing: Text = if limits.rearm_bytes == 0 {
+    "Cleaning up can't clear that deadline, so ask an admin about clearing it"
+  } else {
+    "That deadline stays until you clean up to below {size(limits.rearm_bytes)}"
   }
 
   """
-    The account {user} is using {size(used_bytes)}, which is over its soft limit of {size(limits.soft_bytes)}.
+    The account {warning.user} is using {size(quota.used_bytes)}, which is {over} its soft limit of {size(limits.soft_bytes)}.
 
-    {hard_limit} {size(limits.hard_bytes)}.
+    {writing} {size(limits.hard_bytes)}.
 
-    Your grace period ends at {deadline}. From then on, you can't write while you're over the soft limit.
+    Your grace period {ends} at {warning.deadline}. From then on, you're blocked whenever you're over the soft limit.
 
-    Clean up to below {size(limits.rearm_bytes)} to clear that deadline. Until you do, you won't get another warning or another grace period.
+    {clearing}. Until it's cleared, you won't get another warning or another grace period.
     """
 }
 

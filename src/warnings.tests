@@ -1,6 +1,7 @@
 import tasks
 import server/scenarios { TestClient, checkpoint, last_as_reply, power_loss, set_peer, start, wait }
 import ./lab { give_address, report, with_server }
+import ./quota { Limits }
 
 data Cast { admin: TestClient, fs1: TestClient, ann: TestClient }
 
@@ -200,7 +201,9 @@ test "whatever fails, a crossing is mailed, and any copy has the same id" with s
 
 test "a warning gives each limit its own name" {
   limits = Limits { rearm_bytes: 1 << 20, soft_bytes: 2 << 20, hard_bytes: 4 << 20 }
-  warning = Warning { user: "ann", used_bytes: 3 << 20, limits, deadline: Moment.epoch() }
+  warning = Warning { user: "ann", deadline: Moment.epoch() }
+  now = Moment.epoch() - 168h
+  quota = Quota(limits).updated(limits, 3 << 20, now)
   for fact in [
     "ann is using 3.0 MiB (3,145,728 bytes)",
     "soft limit of 2.0 MiB (2,097,152 bytes)",
@@ -208,8 +211,15 @@ test "a warning gives each limit its own name" {
     "ends at 1970-01-01T00:00:00.000Z",
     "below 1.0 MiB (1,048,576 bytes)",
   ] {
-    expect text(warning).contains(fact)
+    expect text(warning, quota, now).contains(fact)
   }
+}
+
+test "a warning that an older build queued can still be read" {
+  limits = lab.limits_json(80, 100, 200)
+  saved =
+    "\{\"user\":\"ann\",\"used_bytes\":250,\"limits\":{limits},\"deadline\":\"{Moment.epoch()}\"}"
+  expect json.decode_saved<Warning>(saved) == Warning { user: "ann", deadline: Moment.epoch() }
 }
 
 test "a warning goes to the mailbox that got the code, however it's spelled" with scenarios {
