@@ -167,3 +167,30 @@ test "servers that report a new name at the same time add it once, and are both 
     expect admin.get("/users/eve").int_at("used_bytes") == 120
   })
 }
+
+// Makes `student` the default, except for root, and adds users on it until `room` places are left.
+fn fill_up(admin: TestClient, fs1: TestClient, room: Int) {
+  _ = lab.set_default(admin, "student", ["root"])
+  users = Map.of(List.filled_by(10_000 - room, i => "user{i}"), name => (copy name, 1))
+  expect report_all(fs1, json.encode(users)).int_at("added.size") == users.size
+}
+
+fn warnings_logged(since: scenarios.Checkpoint) -> List<Text> {
+  since.log_lines().filter(line => line.lower_ascii().contains("warn"))
+}
+
+test "the reply names those for whom there was no room, and the log counts them" {
+  set_time_limit(2m)
+  with_plan((admin, fs1) => {
+    fill_up(admin, fs1, room: 1)
+    since = scenarios.checkpoint()
+    used_bytes = `{"zed":5,"eve":999,"dan":1,"nil":0,"root":9,"host$":9}`
+    receipt = report_all(fs1, used_bytes)
+    expect receipt.json_at("added") == `["dan"]` and receipt.json_at("no_room") == `["eve","zed"]`
+    expect receipt.json_at("unknown") == `["zed","eve","nil","root","host$"]`
+
+    _ = admin.delete("/default-plan")
+    expect report_all(fs1, used_bytes).json_at("no_room") == "[]"
+    expect warnings_logged(since) is [line] and line.contains("no room for 2 new users")
+  })
+}
