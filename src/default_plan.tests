@@ -194,3 +194,36 @@ test "the reply names those for whom there was no room, and the log counts them"
     expect warnings_logged(since) is [line] and line.contains("no room for 2 new users")
   })
 }
+
+type Newcomer = zed | eve | dan | root | invalid
+type Room = Int where 0 <= it <= 3
+
+// Each round is a report of some names, with whether each uses anything.
+test "a name that's left without a quota is either not meant to have one, or is in no_room" (
+  room: Room,
+  rounds: [[(Newcomer, Bool); 4]; 4],
+) {
+  set_time_limit(3m)
+  with_plan((admin, fs1) => {
+    fill_up(admin, fs1, room)
+    for round in rounds {
+      var used_bytes = Map<Text, Int>()
+      for (newcomer, uses_any) in round {
+        name = if newcomer is :invalid { "a b" } else { newcomer.name }
+        used_bytes[name] = if uses_any { 5 } else { 0 }
+      }
+
+      since = scenarios.checkpoint()
+      receipt = report_all(fs1, json.encode(used_bytes))
+      missed = ["dan", "eve", "zed"].filter(name => {
+        used_bytes.get(name) == some(5) and admin.get("/users/{name}").status() == 404
+      })
+
+      expect receipt.json_at("no_room") == json.encode(missed)
+      expect missed.all(name => receipt.json_at("unknown").contains(name))
+      logged = warnings_logged(since)
+      expect logged.size == if missed.is_empty() { 0 } else { 1 }
+      expect logged.all(line => line.contains("no room for {missed.size} new"))
+    }
+  })
+}
