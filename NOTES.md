@@ -72,7 +72,8 @@ There are none.
 - While there's a default plan, a report adds each name that has no quota as a user on that plan, even
   one who was removed. Their figure counts at once, and those on other servers count from each one's
   next report. A name is left out if it's in `except`, where case matters, if a user may not have it,
-  or if its figure is 0. If only some fit, those first in byte order are added.
+  or if its figure is 0. If only some fit, those first in byte order are added, and the rest are in
+  `no_room` at each report that names them.
 - `except` takes any text, such as `host$`, so a report's `unknown` can be copied into it. Changing or
   clearing the default affects no existing user, and clearing it gets 204 even if there's none.
 - Reaching the hard limit sends no mail of its own. If soft equals hard, a user who is exactly there

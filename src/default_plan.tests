@@ -121,7 +121,7 @@ test "changing or clearing the default affects no existing user" {
 
     _ = admin.delete("/default-plan")
     expect report(fs1, "fay", 5).body
-      == `{"decisions":[],"added":[],"unknown":["fay"],"outdated":[],"cleared":[]}`
+      == `{"decisions":[],"added":[],"unknown":["fay"],"outdated":[],"cleared":[],"no_room":[]}`
     expect admin.get("/users/eve").text_at("plan") == "student"
   })
 }

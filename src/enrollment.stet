@@ -84,16 +84,19 @@ pub fn State.set_default_plan(edit self, default: DefaultPlan) {
 
 pub fn State.clear_default_plan(edit self) { @default_plans.remove(default_key) }
 
-// Puts a report's new names on the default plan, if there is one, and returns them in order.
-pub fn State.add_newcomers(edit self, edit tx: Tx, used_bytes: Map<Text, ByteCount>) -> List<Text> {
+// A report's new names that belong on the default plan. Each list is in order.
+pub data Newcomers { added: List<Text> = [], no_room: List<Text> = [] }
+
+// Puts a report's new names on the default plan, if there is one, for as long as there's room.
+pub fn State.add_newcomers(edit self, edit tx: Tx, used_bytes: Map<Text, ByteCount>) -> Newcomers {
   claim if @default_plans.row(default_key) is some(default) {
     result == (old self).newcomers(used_bytes, default.except)
   } else {
-    result.is_empty()
+    result.added.is_empty() and result.no_room.is_empty()
   }
 
   claim every user: Text {
-    if result.has(user) {
+    if result.added.has(user) {
       (old @quotas).row(user) is none
         and @default_plans.row(default_key) is some(default)
         and @enrollments.row(user)?.plan == some(default.plan)
@@ -107,11 +110,11 @@ pub fn State.add_newcomers(edit self, edit tx: Tx, used_bytes: Map<Text, ByteCou
 
   claim if (old self).adds_up() { @adds_up() }
 
-  default = @default_plan() else return []
+  default = @default_plan() else return Newcomers {}
   newcomers = @newcomers(used_bytes, default.except)
-  for done, user in newcomers {
+  for done, user in newcomers.added {
     invariant every other: Text {
-      if newcomers[..done].has(other) {
+      if newcomers.added[..done].has(other) {
         @enrollments.row(other)?.plan == some(default.plan)
           and @plans.row(default.plan) is some(plan)
           and @quotas.row(other) == some(Quota(plan.limits))
@@ -129,15 +132,23 @@ pub fn State.add_newcomers(edit self, edit tx: Tx, used_bytes: Map<Text, ByteCou
   newcomers
 }
 
-fn State.newcomers(self, used_bytes: Map<Text, ByteCount>, except: [Text]) -> List<Text> {
-  claim every name in result { @may_be_added(name, used_bytes, except) }
-  claim result.is_sorted() and @quotas.size() + result.size <= max_users
+fn State.newcomers(self, used_bytes: Map<Text, ByteCount>, except: [Text]) -> Newcomers {
+  claim every name in result.added { @may_be_added(name, used_bytes, except) }
+  claim result.added.is_sorted() and @quotas.size() + result.added.size <= max_users
 
   // A name is left out only for want of room, and never in favor of a later one.
   claim every name: Text {
-    if @may_be_added(name, used_bytes, except) and not result.has(name) {
-      @quotas.size() + result.size == max_users and every added in result { added <= name }
+    if @may_be_added(name, used_bytes, except) and not result.added.has(name) {
+      @quotas.size() + result.added.size == max_users
+        and every added in result.added { added <= name }
     }
+  }
+
+  // Just those are in `no_room`.
+  claim result.no_room.is_sorted()
+  claim every name: Text {
+    result.no_room.has(name)
+      == (@may_be_added(name, used_bytes, except) and not result.added.has(name))
   }
 
   left_out = Set.of(except)
@@ -150,8 +161,8 @@ fn State.newcomers(self, used_bytes: Map<Text, ByteCount>, except: [Text]) -> Li
   }
 
   names.sort()
-  names.truncate(max_users - @quotas.size())
-  names
+  no_room = names.split_off(min(names.size, max_users - @quotas.size()))
+  Newcomers { added: names, no_room }
 }
 
 spec fn State.may_be_added(

@@ -6,7 +6,7 @@ import server/http { Request, Response, SignedIn }
 import server/saved_state
 import server/verbs { Verbs }
 import ./quota { ByteCount, Quota, Standing }
-import ./state { database, max_clock_lead, Name, State }
+import ./state { database, max_clock_lead, Name, Newcomers, State }
 
 pub fn add_routes(edit router: http.Router<Text>) {
   // The body has room for every user, each with the longest name and figure.
@@ -48,6 +48,7 @@ data Receipt is Json {
   unknown: List<Text> = [],   // who has no quota
   outdated: List<Text> = [],  // whose figure was ignored, because this server has sent a newer one
   cleared: List<Text> = [],   // who lost a figure above 0, because a complete report left them out
+  no_room: List<Text> = [],   // who is in `unknown` only because there are too many users
 }
 
 fn take_report(caller: SignedIn<Text>, request: Request, sent: Report) -> Response {
@@ -104,7 +105,7 @@ fn take_report(caller: SignedIn<Text>, request: Request, sent: Report) -> Respon
 
     claim every State.add_newcomers(_, _, _) returned listed {
       every user: Text {
-        if succeeds and state.quotas.row(user) is not none and not listed.has(user) {
+        if succeeds and state.quotas.row(user) is not none and not listed.added.has(user) {
           (old state).quotas.row(user) is not none
         }
       }
@@ -133,7 +134,12 @@ fn take_report(caller: SignedIn<Text>, request: Request, sent: Report) -> Respon
       fail error.bad_request("A complete report has to name someone.", code: "empty_report")
     }
 
-    added = state.add_newcomers(edit tx, sent.used_bytes)
+    newcomers = state.add_newcomers(edit tx, sent.used_bytes)
+    if not newcomers.no_room.is_empty() {
+      count = newcomers.no_room.size
+      tx.log_after_commit("warn: there was no room for {count} new users in a report from {server}")
+    }
+
     outdated = state.record_report(edit tx, server, sent.measured_at, sent.used_bytes)
     cleared: List<Text> = if sent.complete {
       state.clear_unlisted(edit tx, server, sent.measured_at, sent.used_bytes)
@@ -141,19 +147,20 @@ fn take_report(caller: SignedIn<Text>, request: Request, sent: Report) -> Respon
       []
     }
 
-    http.json_of(200, receipt_for(state, sent, added, outdated, cleared, tx.now))
+    http.json_of(200, receipt_for(state, sent, newcomers, outdated, cleared, tx.now))
   })
 }
 
 fn receipt_for(
   state: State,
   sent: Report,
-  added: List<Text>,
+  newcomers: Newcomers,
   outdated: List<Text>,
   cleared: List<Text>,
   now: Moment,
 ) -> Receipt {
-  claim result.added == added and result.cleared == cleared
+  claim result.added == newcomers.added and result.no_room == newcomers.no_room
+  claim result.cleared == cleared
   claim every made in result.decisions { made.is_right(state, now) }
   claim every user, _ in sent.used_bytes {
     if state.has_user(user) {
@@ -167,7 +174,7 @@ fn receipt_for(
     any made in result.decisions { made.user == user }
   }
 
-  var receipt = Receipt { added, outdated, cleared }
+  var receipt = Receipt { added: newcomers.added, outdated, cleared, no_room: newcomers.no_room }
   for user, _ in sent.used_bytes {
     if state.has_user(user) {
       receipt.decisions.push(decision(user, state.quota_of(user), now))

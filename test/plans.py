@@ -76,10 +76,12 @@ def main():
         names = left_out + USERS[::-1] + ["one-more"]
         receipt = timed("adding every user", lambda: send_report(key, names))
         assert receipt["added"] == USERS and receipt["unknown"] == left_out + ["one-more"]
+        assert receipt["no_room"] == ["one-more"]
 
         names = [f"{i * 7919 % 90_000:x}" for i in range(90_000)]
         receipt = timed("a megabyte of new names", lambda: send_report(key, names))
         assert receipt["added"] == [] and receipt["unknown"] == names
+        assert receipt["no_room"] == sorted(names)
 
         timed("a full report", lambda: report(key, 90))
         preview = timed("a preview", lambda: call(admin, "POST", "/plans/student/preview", TIGHT))
