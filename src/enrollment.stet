@@ -151,6 +151,16 @@ fn State.newcomers(self, used_bytes: Map<Text, ByteCount>, except: [Text]) -> Ne
       == (@may_be_added(name, used_bytes, except) and not result.added.has(name))
   }
 
+  names = @candidates(used_bytes, except)
+  fitting = min(names.size, max_users - @quotas.size())
+  Newcomers { added: copy names[..fitting], no_room: copy names[fitting..] }
+}
+
+// Returns, in order, the names that a report would add if there were room for them all.
+fn State.candidates(self, used_bytes: Map<Text, ByteCount>, except: [Text]) -> List<Text> {
+  claim every name: Text { result.has(name) == @may_be_added(name, used_bytes, except) }
+  claim result.is_sorted() and every name: Text { result.count(other => other == name) <= 1 }
+
   left_out = Set.of(except)
   var names = List<Text>()
   for name, bytes in used_bytes {
@@ -161,8 +171,7 @@ fn State.newcomers(self, used_bytes: Map<Text, ByteCount>, except: [Text]) -> Ne
   }
 
   names.sort()
-  no_room = names.split_off(min(names.size, max_users - @quotas.size()))
-  Newcomers { added: names, no_room }
+  names
 }
 
 spec fn State.may_be_added(
