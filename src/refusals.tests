@@ -176,3 +176,21 @@ test "a 530 drops its code even if the relay hangs up on the commands that follo
     expect not lab.calls_relay_within(20m)
   })
 }
+
+test "a refused warning is still tried in ten minutes if the clock is set back" {
+  with_server(() => {
+    admin = lab.log_in("root")
+    users = add_users(admin, 1)
+    scenarios.move_clock(24h)
+    answer("user00@lab.example", :status(530))
+    report_each(lab.add_server(admin, "fs1"), users, 150)
+    wait(5s)
+    scenarios.move_clock(-24h)
+    if each(true, false) { scenarios.start([]) }
+
+    since = checkpoint()
+    answer("user00@lab.example", :ok)
+    wait(11m, jumps: 11)
+    expect since.outgoing_calls("MAIL user00@lab.example").size == 1
+  })
+}
