@@ -45,10 +45,11 @@ There are none.
   was measured earlier is `outdated`, even for a user who had none there. Such a late report still adds
   new names on the default plan, but with no figure.
 - A saved time that's more than five minutes ahead when a report arrives doesn't make that report late,
-  or stop it from clearing a figure. Such a figure counts until it's replaced or cleared. If it's still
-  there when the clock comes within five minutes, it makes reports late again for those minutes, and so
-  does the time of such a complete report, until another replaces it. The times that it had replaced
-  are forgotten. Correcting a clock moves no deadline.
+  or stop it from clearing a figure. Such a figure counts until it's replaced or cleared, and such a
+  complete report's time stays until the next complete report. If either is still there when the clock
+  comes within five minutes of it, it makes reports late for those minutes. Only the latest times are
+  saved, so a report from before the clock ran fast can replace a figure from the fast clock. Correcting
+  a clock moves no deadline.
 - A complete report with no names gets 400. Any name will do, even one that has no quota. A `complete`
   of null gets 400.
 - A deadline that has passed stays until usage is below the rearm level. So a user who cleans up only

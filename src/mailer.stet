@@ -65,15 +65,14 @@ pub fn Mailer.send(
 // A queue slows down while its jobs fail, and pauses at a 530, which the library takes for a
 // refused login. That suits an outage, but one recipient's refusal mustn't do either.
 fn sparing_others(take verdict: Verdict<Text>) -> Verdict<Text> {
-  match verdict {
-    // Past the sender, only a 530 is `:busy`. Its code is lost if the relay then hangs up.
-    :busy(refusal) if ending_past_sender(refusal) is not none => :give_up(refusal, none)
-    :retry(refusal) if ending_past_sender(refusal) is some(ending) => match ending.cut(' ').0
-        .to_int() {
-      some(400..=499) => :retry(put_off(refusal, 5m))
-      some(500..=599) => :give_up(refusal, none)
-      else => verdict
-    }
+  (:retry(refusal) | :busy(refusal)) = verdict else return verdict
+  ending = ending_past_sender(refusal) else return verdict
+
+  // Past the sender, only a 530 is `:busy`, and its code is lost if the relay then hangs up.
+  code = if verdict is :busy(_) { some(530) } else { ending.cut(' ').0.to_int() }
+  match code {
+    some(400..=499) => :retry(put_off(refusal, 5m))
+    some(500..=599) => :give_up(refusal, none)
     else => verdict
   }
 }
