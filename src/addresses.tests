@@ -117,3 +117,38 @@ test "users who share an IP address don't share an allowance of codes" with scen
     }
   })
 }
+
+test "accounts that share a mailbox confirm it one after the other, and each is warned there"
+    with scenarios {
+  with_server(() => {
+    admin = log_in("root")
+    (ann, bo) = (add_user(admin, "ann"), add_user(admin, "bo"))
+    (hers, his) = (mailed_code(ann, "pi@lab.example"), mailed_code(bo, "pi@lab.example"))
+    expect lab.confirm(ann, "pi@lab.example", hers).status() == 200
+    expect lab.confirm(bo, "pi@lab.example", his).status() == 403
+    lab.give_address(bo, "pi@lab.example")
+
+    since = checkpoint()
+    _ = lab.report_all(lab.add_server(admin, "fs1"), `{"ann":150,"bo":150}`)
+    wait(10s)
+    mails = since.outgoing_calls("MAIL pi@lab.example")
+    expect mails.size == 2
+    for user in ["ann", "bo"] {
+      expect mails.count(mail => mail.contains("The account {user} is")) == 1
+    }
+  })
+}
+
+test "ending a user's password leaves their address" with scenarios {
+  with_server(() => {
+    admin = log_in("root")
+    lab.give_address(add_user(admin, "ann"), "ann@example.com")
+    expect admin.delete("/users/ann/password").status() == 204
+
+    since = checkpoint()
+    _ = lab.report(lab.add_server(admin, "fs1"), "ann", 150)
+    wait(10s)
+    expect since.places_reached("(150 bytes)") == [:mail("ann@example.com")]
+    expect lab.let_in(admin, "ann").get("/me").text_at("address") == "ann@example.com"
+  })
+}

@@ -211,3 +211,17 @@ test "through crashes and a bad disk, a removal is whole, and lasts once it's be
     expect login_status("Zoë", "Zoë password") == if was_removed { 401 } else { 200 }
   })
 }
+
+test "an admin isn't added under a user's name, even once that user has been removed" {
+  with_server(() => {
+    root = log_in("root")
+    pat = lab.add_user(root, "pat")
+    start(["ADMIN_NAME=pat"])
+    expect admin_names(root) == ["root"]
+    expect pat.get("/me").status() == 200 and pat.get("/admins").status() == 403
+
+    expect root.delete("/users/pat").status() == 204
+    start(["ADMIN_NAME=pat"])
+    expect admin_names(root) == ["root"]
+  })
+}

@@ -60,3 +60,24 @@ test "a fast figure counts until it's replaced, and its deadline stays where it 
     expect admin.get("/users/ann").text_at("grace_deadline") == deadline
   })
 }
+
+test "a fast time that nothing has replaced makes reports late as the clock catches up with it" {
+  with_users((admin, fs1) => {
+    move_clock(24h)
+    fast_time = lab.now()
+    _ = report_complete(fs1, `{"ann":250,"cy":50}`, fast_time)
+    move_clock(-24h)
+
+    for (offset, bytes, outdated, usage) in [
+      (-6m, 10, "[]", 10),
+      (-4m, 20, `["ann"]`, 10),
+      (1m, 30, "[]", 30),
+    ] {
+      move_clock(fast_time + offset - lab.now())
+      expect lab.report(fs1, "ann", bytes).json_at("outdated") == outdated
+      expect used(admin, "ann") == usage
+    }
+
+    expect report_complete(fs1, `{"ann":30}`).json_at("cleared") == `["cy"]`
+  })
+}

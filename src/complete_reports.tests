@@ -259,3 +259,19 @@ test "one report clears 9,999 users" {
     expect receipt.int_at("decisions.size") == 10_000
   })
 }
+
+test "a report may be at most 1 MiB, even if its names have no quota" {
+  set_time_limit(2m)
+  with_users(cast => {
+    _ = lab.report(cast.fs1, "ann", 150)
+    names = List.filled_by(50_000, i => i.zero_pad(8))
+    too_many = json.encode(Map.of(names, name => (copy name, 1_000_000_000)))
+    expect report_complete(cast.fs1, too_many).status() == 413
+    expect cast.summary("ann") == "150 in_grace fs1"
+
+    fewer = json.encode(Map.of(names[..40_000], name => (copy name, 1_000_000_000)))
+    receipt = report_complete(cast.fs1, fewer)
+    expect receipt.status() == 200 and receipt.int_at("unknown.size") == 40_000
+    expect receipt.json_at("cleared") == `["ann"]`
+  })
+}

@@ -98,3 +98,24 @@ test "two spellings that are sent at once add one server" with scenarios {
     expect admin.get("/servers").int_at("servers.size") == 1
   })
 }
+
+test "a server is listed with its key's label, and with when a report last arrived, if one has"
+    with scenarios {
+  with_server(() => {
+    admin = log_in("root")
+    made = admin.post("/servers/fs1/keys", `{"password":"root password","label":"rack 2"}`)
+    fs1 = scenarios.as_user("fs1").with_login(made, token_at: "key")
+    expect admin.get("/servers").text_at("servers.0.keys.0.label") == "rack 2"
+    expect not admin.get("/servers").contains("last_report_at")
+
+    expect lab.report(fs1, "ann", 5, lab.now() + 10m).status() == 400
+    expect not admin.get("/servers").contains("last_report_at")
+
+    sent_at = lab.now()
+    expect lab.report(fs1, "ann", 5, sent_at - 1h).status() == 200
+    answered_at = lab.now()
+    scenarios.wait(1m)
+    shown = admin.get("/servers").text_at("servers.0.last_report_at")
+    expect "{sent_at}" <= shown and shown <= "{answered_at}"
+  })
+}

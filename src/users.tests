@@ -60,3 +60,22 @@ test "a name that's used again starts with no usage and no deadline" with scenar
     expect admin.get("/users/anna").int_at("servers.size") == 1
   })
 }
+
+test "a grace period is from 0 seconds to ten years" with scenarios {
+  with_server(() => {
+    admin = log_in("root")
+    for (grace, status) in [(-1, 400), (315_360_001, 400), (315_360_000, 201), (0, 200)] {
+      expect admin.put("/users/ann", lab.limits_json(80, 100, 200, grace)).status() == status
+    }
+  })
+}
+
+test "a page has 50 users, unless its limit is another from 1 to 200" with scenarios {
+  with_server(() => {
+    admin = log_in("root")
+    for i in 0..51 { _ = lab.set_limits(admin, "user{i}", 80, 100, 200) }
+    expect admin.get("/users").int_at("users.size") == 50
+    expect admin.get("/users?limit=200").int_at("users.size") == 51
+    for limit in [0, 201] { expect admin.get("/users?limit={limit}").status() == 400 }
+  })
+}

@@ -390,3 +390,20 @@ test "a copy keeps its Message-ID, though its words have changed" with scenarios
     expect ids.size == 1
   })
 }
+
+test "raising soft without rearm keeps an old deadline, and earns no new warning" with scenarios {
+  with_ann(Cast { admin, fs1, ann } => {
+    _ = admin.put("/users/ann", lab.limits_json(80, 100, 200, grace: 2))
+    since = checkpoint()
+    _ = report(fs1, "ann", 150)
+    deadline = ann.get("/me").text_at("grace_deadline")
+    wait(3s)
+
+    raised = lab.set_limits(admin, "ann", 80, 1_000, 2_000)
+    expect raised.text_at("standing") == "within_quota"
+    expect raised.text_at("grace_deadline") == deadline
+    expect report(fs1, "ann", 1_001).text_at("decisions.0.standing") == "grace_expired"
+    wait(10s)
+    expect since.outgoing_calls("MAIL").size == 1
+  })
+}
