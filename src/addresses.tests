@@ -129,7 +129,7 @@ test "accounts that share a mailbox confirm it one after the other, and each is 
     lab.give_address(bo, "pi@lab.example")
 
     since = checkpoint()
-    _ = lab.report_all(lab.add_server(admin, "fs1"), `{"ann":150,"bo":150}`)
+    _ = lab.report_json(lab.add_server(admin, "fs1"), `{"ann":150,"bo":150}`)
     wait(10s)
     mails = since.outgoing_calls("MAIL pi@lab.example")
     expect mails.size == 2

@@ -1,6 +1,6 @@
 // Scenes in which a clock runs fast, and is then put right.
 import server/scenarios { TestClient, kill, move_clock, start }
-import ./lab { report_all, report_complete, with_server }
+import ./lab { report_json, report_complete, with_server }
 
 with scenarios
 
@@ -35,15 +35,15 @@ test "reports count again once a clock that was a day fast is put right" {
     expect lab.standing(fs1, "ann") == "within_quota" and lab.standing(fs1, "bo") == "at_hard_limit"
     expect admin.get("/users/ann").json_at("grace_deadline") == "null"
 
-    expect report_all(fs1, `{"ann":250,"cy":50}`, now - 1m).json_at("outdated") == `["ann","cy"]`
+    expect report_json(fs1, `{"ann":250,"cy":50}`, now - 1m).json_at("outdated") == `["ann","cy"]`
     expect used(admin, "ann") == 0 and used(admin, "cy") == 0
   })
 }
 
 test "a report from four minutes ahead still makes the next one late" {
   with_users((admin, fs1) => {
-    _ = report_all(fs1, `{"ann":250}`, lab.now() + 4m)
-    expect report_all(fs1, `{"ann":0}`).json_at("outdated") == `["ann"]`
+    _ = report_json(fs1, `{"ann":250}`, lab.now() + 4m)
+    expect report_json(fs1, `{"ann":0}`).json_at("outdated") == `["ann"]`
     expect used(admin, "ann") == 250
   })
 }
@@ -55,7 +55,7 @@ test "a fast figure counts until it's replaced, and its deadline stays where it 
     deadline = admin.get("/users/ann").text_at("grace_deadline")
     move_clock(-24h)
 
-    expect report_all(fs1, `{"ann":160,"bo":5}`).json_at("outdated") == "[]"
+    expect report_json(fs1, `{"ann":160,"bo":5}`).json_at("outdated") == "[]"
     expect ["ann", "bo", "cy"].map(user => used(admin, user)) == [160, 5, 50]
     expect admin.get("/users/ann").text_at("grace_deadline") == deadline
   })

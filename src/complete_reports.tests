@@ -2,7 +2,7 @@
 import json
 import tasks
 import server/scenarios { Reply, TestClient, checkpoint, kill, power_loss, start, wait }
-import ./lab { report_all, report_complete, with_server }
+import ./lab { report_json, report_complete, with_server }
 
 with scenarios
 
@@ -52,10 +52,10 @@ test "users who move to another server, clean up and come back are counted as th
 
     // Other reports clear nobody.
     for receipt in [
-      report_all(fs1, `{"ann":150,"bo":90,"cy":10}`),
-      report_all(fs2, `{"bo":30}`),
-      report_all(fs1, `{"cy":10}`),
-      report_complete(fs1, `{"cy":10}`, complete: "false"),
+      report_json(fs1, `{"ann":150,"bo":90,"cy":10}`),
+      report_json(fs2, `{"bo":30}`),
+      report_json(fs1, `{"cy":10}`),
+      report_json(fs1, `{"cy":10}`, complete: "false"),
     ] {
       expect receipt.json_at("cleared") == "[]"
     }
@@ -65,7 +65,7 @@ test "users who move to another server, clean up and come back are counted as th
     (anns_deadline, bos_deadline) = (cast.deadline("ann"), cast.deadline("bo"))
 
     // Ann moves to fs2.
-    _ = report_all(fs2, `{"ann":150,"bo":30}`)
+    _ = report_json(fs2, `{"ann":150,"bo":30}`)
     expect cast.summary("ann") == "300 at_hard_limit fs1 fs2"
     moved = report_complete(fs1, `{"bo":90,"cy":10}`)
     expect moved.json_at("cleared") == `["ann"]`
@@ -88,7 +88,7 @@ test "users who move to another server, clean up and come back are counted as th
     expect cast.all_views() == views
 
     // Ann comes back.
-    _ = report_all(fs1, `{"ann":120}`)
+    _ = report_json(fs1, `{"ann":120}`)
     expect cast.summary("ann") == "120 in_grace fs1" and cast.deadline("ann") != anns_deadline
     expect cast.warning_count() == 2
 
@@ -106,29 +106,29 @@ test "users who move to another server, clean up and come back are counted as th
 
 test "a refused report clears nobody, and an empty one is refused only if it's complete" {
   with_users(cast => {
-    _ = report_all(cast.fs1, `{"ann":120,"bo":90,"cy":10}`)
+    _ = report_json(cast.fs1, `{"ann":120,"bo":90,"cy":10}`)
     views = cast.all_views()
     for refused in [
       report_complete(cast.fs1, "\{}"),
       report_complete(cast.fs1, `{"cy":-1}`),
       report_complete(cast.fs1, `{"cy":10,"cy":10}`),
       report_complete(cast.fs1, `{"cy":10}`, lab.now() + 6m),
-      report_complete(cast.fs1, `{"cy":10}`, complete: `"yes"`),
-      report_complete(cast.fs1, `{"cy":10}`, complete: "1"),
-      report_complete(cast.fs1, `{"cy":10}`, complete: "null"),
+      report_json(cast.fs1, `{"cy":10}`, complete: `"yes"`),
+      report_json(cast.fs1, `{"cy":10}`, complete: "1"),
+      report_json(cast.fs1, `{"cy":10}`, complete: "null"),
     ] {
       expect refused.status() == 400
     }
 
-    expect report_all(cast.fs1, "\{}").status() == 200
-    expect report_complete(cast.fs1, "\{}", complete: "false").status() == 200
+    expect report_json(cast.fs1, "\{}").status() == 200
+    expect report_json(cast.fs1, "\{}", complete: "false").status() == 200
     expect cast.all_views() == views
   })
 }
 
 test "a figure of 0 is removed too, but its user isn't listed" {
   with_users(cast => {
-    _ = report_all(cast.fs1, `{"ann":0,"bo":90,"cy":10}`)
+    _ = report_json(cast.fs1, `{"ann":0,"bo":90,"cy":10}`)
     receipt = report_complete(cast.fs1, `{"bo":0}`)
     expect receipt.json_at("cleared") == `["cy"]`
     expect decisions(receipt) == ["bo within_quota", "cy within_quota"]
@@ -140,7 +140,7 @@ test "users are cleared in byte order and keep their plan, even if no listed nam
   with_users(Cast { admin, fs1, .. } => {
     _ = lab.set_plan(admin, "student", 30, 50, 120)
     _ = lab.set_default(admin, "student", ["root"])
-    _ = report_all(fs1, `{"b":1,"a9":1,"a10":1,"a":1,"_":1,"Root":1}`)
+    _ = report_json(fs1, `{"b":1,"a9":1,"a10":1,"a":1,"_":1,"Root":1}`)
     expect report_complete(fs1, `{"root":9}`).json_at("cleared")
       == `["Root","_","a","a10","a9","b"]`
     expect admin.get("/users?plan=student").int_at("users.size") == 6
@@ -160,24 +160,24 @@ test "a late complete report clears only the figures that aren't newer than it" 
 test "a late report doesn't bring back a cleared figure, even after a restart or a new key" {
   with_users(cast => {
     now = lab.now()
-    _ = report_all(cast.fs1, `{"ann":150,"cy":10}`, now - 3m)
+    _ = report_json(cast.fs1, `{"ann":150,"cy":10}`, now - 3m)
     expect cast.warning_count() == 1
     _ = report_complete(cast.fs1, `{"cy":10}`, now - 1m)
     _ = report_complete(cast.fs1, `{"cy":10}`, now - 4m)
-    _ = report_all(cast.fs1, `{"cy":10}`)
+    _ = report_json(cast.fs1, `{"cy":10}`)
     kill()
     start([])
 
     // Bo had no figure to clear, but the complete report says as much of him.
     fs1 = lab.add_server(cast.admin, "fs1")
-    late = report_complete(fs1, `{"ann":150,"bo":250}`, now - 2m, complete: each("true", "false"))
+    late = report_json(fs1, `{"ann":150,"bo":250}`, now - 2m, complete: each("true", "false"))
     expect late.json_at("outdated") == `["ann","bo"]` and late.json_at("cleared") == "[]"
     expect decisions(late) == ["ann within_quota", "bo within_quota"]
     expect cast.summary("ann") == "0 within_quota" and cast.warning_count() == 1
 
     // A report with the same time counts, and so does an older one from another server.
-    _ = report_all(fs1, `{"ann":50}`, now - 1m)
-    _ = report_all(cast.fs2, `{"ann":5}`, now - 2m)
+    _ = report_json(fs1, `{"ann":50}`, now - 1m)
+    _ = report_json(cast.fs2, `{"ann":5}`, now - 2m)
     expect cast.summary("ann") == "55 within_quota fs1 fs2"
   })
 }
@@ -205,13 +205,13 @@ test "a new server isn't bound by a complete report from a removed one with its 
 test "reports that race end as they would in the order in which they were measured" {
   with_users(cast => {
     now = lab.now()
-    _ = report_all(cast.fs1, `{"ann":10,"bo":10,"cy":10}`, now - 4m)
+    _ = report_json(cast.fs1, `{"ann":10,"bo":10,"cy":10}`, now - 4m)
     _ = simulate(
       only: [],
       () => tasks.all(
-        () => report_all(cast.fs1, `{"ann":20,"bo":20}`, now - 3m),
+        () => report_json(cast.fs1, `{"ann":20,"bo":20}`, now - 3m),
         () => report_complete(cast.fs1, `{"cy":30}`, now - 2m),
-        () => report_all(cast.fs1, `{"bo":40}`, now - 1m),
+        () => report_json(cast.fs1, `{"bo":40}`, now - 1m),
         () => report_complete(cast.fs2, `{"ann":5}`, now - 3m),
       ),
     )
@@ -226,7 +226,7 @@ test "whatever fails, a complete report is saved whole or not at all" {
   set_time_limit(2m)
   with_users(cast => {
     earlier = lab.now() - 1m
-    _ = report_all(cast.fs1, `{"ann":50,"bo":150,"cy":10}`, earlier)
+    _ = report_json(cast.fs1, `{"ann":50,"bo":150,"cy":10}`, earlier)
     views = cast.all_views()
     reply = simulate(() => report_complete(cast.fs1, `{"cy":20}`))
     power_loss()
@@ -252,7 +252,7 @@ test "one report clears 9,999 users" {
     _ = lab.set_plan(admin, "student", 80, 100, 200)
     _ = lab.set_default(admin, "student")
     users = List.filled_by(10_000, i => i.zero_pad(4))
-    _ = report_all(fs1, json.encode(Map.of(users, user => (copy user, 90))))
+    _ = report_json(fs1, lab.each_using(users, 90))
 
     receipt = report_complete(fs1, `{"0000":90}`)
     expect receipt.status() == 200 and receipt.json_at("cleared") == json.encode(users[1..])
@@ -265,12 +265,10 @@ test "a report may be at most 1 MiB, even if its names have no quota" {
   with_users(cast => {
     _ = lab.report(cast.fs1, "ann", 150)
     names = List.filled_by(50_000, i => i.zero_pad(8))
-    too_many = json.encode(Map.of(names, name => (copy name, 1_000_000_000)))
-    expect report_complete(cast.fs1, too_many).status() == 413
+    expect report_complete(cast.fs1, lab.each_using(names, 1_000_000_000)).status() == 413
     expect cast.summary("ann") == "150 in_grace fs1"
 
-    fewer = json.encode(Map.of(names[..40_000], name => (copy name, 1_000_000_000)))
-    receipt = report_complete(cast.fs1, fewer)
+    receipt = report_complete(cast.fs1, lab.each_using(names[..40_000], 1_000_000_000))
     expect receipt.status() == 200 and receipt.int_at("unknown.size") == 40_000
     expect receipt.json_at("cleared") == `["ann"]`
   })

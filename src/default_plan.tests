@@ -1,7 +1,7 @@
 import json
 import tasks
 import server/scenarios { TestClient, anonymous, kill, start }
-import ./lab { report, report_all, with_server }
+import ./lab { report, report_json, with_server }
 
 with scenarios
 
@@ -68,7 +68,7 @@ test "a report adds new names on the default plan, and their figures count at on
     kill()
     start([])
 
-    receipt = report_all(fs1, `{"eve":150,"root":500,"gone":0,"host$":5,"di":90}`)
+    receipt = report_json(fs1, `{"eve":150,"root":500,"gone":0,"host$":5,"di":90}`)
     expect receipt.json_at("added") == `["eve"]`
     expect receipt.json_at("unknown") == `["root","gone","host$"]`
     expect receipt.json_at("decisions.0") == `{"user":"eve","may_write":true,"standing":"in_grace"}`
@@ -85,7 +85,7 @@ test "a report adds new names on the default plan, and their figures count at on
 test "names are added in byte order, and case matters in the exceptions" {
   with_plan((admin, fs1) => {
     _ = lab.set_default(admin, "student", ["root"])
-    receipt = report_all(fs1, `{"b":1,"root":1,"a9":1,"a10":1,"_":1,"Root":1,"...":1}`)
+    receipt = report_json(fs1, `{"b":1,"root":1,"a9":1,"a10":1,"_":1,"Root":1,"...":1}`)
     expect receipt.json_at("added") == `["...","Root","_","a10","a9","b"]`
   })
 }
@@ -105,7 +105,7 @@ test "a refused report adds nobody, and nor does asking for a decision" {
   with_plan((admin, fs1) => {
     _ = lab.set_default(admin, "student")
     expect report(fs1, "fay", 5, lab.now() + 1h).status() == 400
-    expect report_all(fs1, `{"fay":5,"gus":-1}`).status() == 400
+    expect report_json(fs1, `{"fay":5,"gus":-1}`).status() == 400
     expect fs1.get("/decisions/fay").status() == 404
     expect admin.get("/users").int_at("users.size") == 0
   })
@@ -146,10 +146,10 @@ test "if only some new names fit, the first are added, and the rest of the repor
   with_plan((admin, fs1) => {
     _ = lab.set_default(admin, "student")
     _ = lab.enroll(admin, "ann", "student")
-    others = Map.of(List.filled_by(9_998, i => "user{i}"), name => (copy name, 1))
-    expect report_all(fs1, json.encode(others)).int_at("added.size") == 9_998
+    others = List.filled_by(9_998, i => "user{i}")
+    expect report_json(fs1, lab.each_using(others, 1)).int_at("added.size") == 9_998
 
-    receipt = report_all(fs1, `{"zed":5,"yan":5,"ann":7}`)
+    receipt = report_json(fs1, `{"zed":5,"yan":5,"ann":7}`)
     expect receipt.status() == 200
     expect receipt.json_at("added") == `["yan"]` and receipt.json_at("unknown") == `["zed"]`
     expect admin.get("/users/ann").int_at("used_bytes") == 7
@@ -171,8 +171,8 @@ test "servers that report a new name at the same time add it once, and are both 
 // Makes `student` the default, except for root, and adds users on it until `room` places are left.
 fn fill_up(admin: TestClient, fs1: TestClient, room: Int) {
   _ = lab.set_default(admin, "student", ["root"])
-  users = Map.of(List.filled_by(10_000 - room, i => "user{i}"), name => (copy name, 1))
-  expect report_all(fs1, json.encode(users)).int_at("added.size") == users.size
+  users = List.filled_by(10_000 - room, i => "user{i}")
+  expect report_json(fs1, lab.each_using(users, 1)).int_at("added.size") == users.size
 }
 
 fn warnings_logged(since: scenarios.Checkpoint) -> List<Text> {
@@ -185,12 +185,12 @@ test "the reply names those for whom there was no room, and the log counts them"
     fill_up(admin, fs1, room: 1)
     since = scenarios.checkpoint()
     used_bytes = `{"zed":5,"eve":999,"dan":1,"nil":0,"root":9,"host$":9}`
-    receipt = report_all(fs1, used_bytes)
+    receipt = report_json(fs1, used_bytes)
     expect receipt.json_at("added") == `["dan"]` and receipt.json_at("no_room") == `["eve","zed"]`
     expect receipt.json_at("unknown") == `["zed","eve","nil","root","host$"]`
 
     _ = admin.delete("/default-plan")
-    expect report_all(fs1, used_bytes).json_at("no_room") == "[]"
+    expect report_json(fs1, used_bytes).json_at("no_room") == "[]"
     expect warnings_logged(since) is [line] and line.contains("no room for 2 new users")
   })
 }
@@ -214,7 +214,7 @@ test "a name that's left without a quota is either not meant to have one, or is 
       }
 
       since = scenarios.checkpoint()
-      receipt = report_all(fs1, json.encode(used_bytes))
+      receipt = report_json(fs1, json.encode(used_bytes))
       missed = ["dan", "eve", "zed"].filter(name => {
         used_bytes.get(name) == some(5) and admin.get("/users/{name}").status() == 404
       })

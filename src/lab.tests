@@ -68,25 +68,30 @@ pub fn add_server(admin: TestClient, server: Str) -> TestClient {
 
 pub fn now() -> Moment { Moment.from_ms(checkpoint().at) }
 
-pub fn report(server: TestClient, user: Str, bytes: Int, at: Moment? = none) -> Reply {
-  body = json.object().put("measured_at", "{at else now()}")
-  server.post("/reports", body.object("used_bytes", json.object().put(user, bytes)).finish())
-}
-
-// `used_bytes` is a JSON object.
-pub fn report_all(server: TestClient, used_bytes: Str, at: Moment? = none) -> Reply {
-  server.post("/reports", "\{\"measured_at\":\"{at else now()}\",\"used_bytes\":{used_bytes}}")
-}
-
-// `complete` is JSON too.
-pub fn report_complete(
+// Sends a report that was measured at `at`, or else now. `used_bytes` is a JSON object, and
+// `complete` is JSON too, so that a scene can send a bad one.
+pub fn report_json(
   server: TestClient,
   used_bytes: Str,
   at: Moment? = none,
-  complete: Str = "true",
+  complete: Str? = none,
 ) -> Reply {
-  fields = "\"measured_at\":\"{at else now()}\",\"used_bytes\":{used_bytes}"
-  server.post("/reports", "\{{fields},\"complete\":{complete}}")
+  var fields = "\"measured_at\":\"{at else now()}\",\"used_bytes\":{used_bytes}"
+  if complete is some(value) { fields.add(",\"complete\":{value}") }
+  server.post("/reports", "\{{fields}}")
+}
+
+pub fn report_complete(server: TestClient, used_bytes: Str, at: Moment? = none) -> Reply {
+  report_json(server, used_bytes, at, complete: "true")
+}
+
+pub fn report(server: TestClient, user: Str, bytes: Int, at: Moment? = none) -> Reply {
+  report_json(server, each_using([user], bytes), at)
+}
+
+// Returns a report's `used_bytes`, in which all of the names have the same figure.
+pub fn each_using(names: [Text], bytes: Int) -> Text {
+  json.encode(Map.of(names, name => (copy name, bytes)))
 }
 
 pub fn standing(server: TestClient, user: Str) -> Text {

@@ -208,10 +208,9 @@ fn Trial.report(
   users = figures.map(((user, _)) => user)
   cleared: List<User> = if is_complete { @model.complete(server, users, measured) } else { [] }
   @model.settle()
-  var body =
-    json.object().put("measured_at", "{@began + 1ms * measured}").object("used_bytes", used_bytes)
-  if is_complete { body = body.put("complete", true) }
-  receipt = @servers[server].post("/reports", body.finish())
+  complete: Str? = if is_complete { "true" } else { none }
+  receipt =
+    lab.report_json(@servers[server], used_bytes.finish(), @began + 1ms * measured, complete)
   unknown = users.filter(user => not @model.people.has(user))
   expect receipt.json_at("unknown") == json.encode(unknown.map(user => copy user.name))
   expect receipt.json_at("added") == json.encode(added)

@@ -30,7 +30,7 @@ fn with_class(scene: fn(Class)) {
     }
 
     since = checkpoint()
-    expect lab.report_all(fs1, `{"ann":150,"bo":90,"cy":40,"di":90}`).json_at("added") == "[]"
+    expect lab.report_json(fs1, `{"ann":150,"bo":90,"cy":40,"di":90}`).json_at("added") == "[]"
     scene(Class { admin, fs1, logins, since })
   })
 }

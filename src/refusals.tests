@@ -1,5 +1,4 @@
 // Scenes in which the relay refuses some recipients, and takes the rest.
-import json
 import server/scenarios { Behavior, PeerResponse, TestClient, checkpoint, set_peer_behavior, wait }
 import ./lab { with_server }
 
@@ -19,9 +18,8 @@ fn add_users(admin: TestClient, count: Int) -> List<Text> {
   users
 }
 
-fn report_each(server: TestClient, users: [Text], bytes: Int) {
-  used_bytes = json.encode(Map.of(users, user => (copy user, bytes)))
-  expect lab.report_all(server, used_bytes).status() == 200
+fn report_together(server: TestClient, users: [Text], bytes: Int) {
+  expect lab.report_json(server, lab.each_using(users, bytes)).status() == 200
 }
 
 test "five warnings that get 530 hold up none of the other 35, and are sent later" {
@@ -33,7 +31,7 @@ test "five warnings that get 530 hold up none of the other 35, and are sent late
     for user in users[..5] { answer("{user}@lab.example", :status(530)) }
 
     since = checkpoint()
-    report_each(fs1, users, 150)
+    report_together(fs1, users, 150)
     wait(10s)
     expect since.outgoing_calls("MAIL").size == 35
     for user in users[5..] {
@@ -94,8 +92,8 @@ test "however others are refused, my mail goes at once" (refusals: [Refusal; 3])
     for pause in [0s, 5m, 299s] {
       wait(pause)
       since = checkpoint()
-      report_each(fs1, ["zoe"], 0)
-      report_each(fs1, others + ["zoe"], 150)
+      report_together(fs1, ["zoe"], 0)
+      report_together(fs1, others + ["zoe"], 150)
       expect lab.ask_for_code(zoe, "new@lab.example").status() == 202
       wait(500ms)
       expect since.outgoing_calls("MAIL zoe@lab.example").size == 1
@@ -115,9 +113,9 @@ test "whatever the refusal, it holds up nobody, and its mail is dropped or tried
       for address in [outside, "user00@lab.example"] { answer(address, :status(refusal)) }
       since = checkpoint()
       expect lab.ask_for_code(lab.log_in("user00"), outside).status() == 202
-      report_each(fs1, users[..1], 150)
+      report_together(fs1, users[..1], 150)
       wait(1s)
-      report_each(fs1, users, 150)
+      report_together(fs1, users, 150)
       wait(500ms)
       expect since.outgoing_calls("MAIL user01@lab.example").size == 1
 
@@ -131,7 +129,7 @@ test "whatever the refusal, it holds up nobody, and its mail is dropped or tried
       wait(5m)
       expect since.outgoing_calls("MAIL user00@lab.example").size == 1
       expect since.outgoing_calls("MAIL {outside}").size == if refusal < 500 { 1 } else { 0 }
-      report_each(fs1, users, 0)
+      report_together(fs1, users, 0)
     }
   })
 }
@@ -183,7 +181,7 @@ test "a refused warning is still tried in ten minutes if the clock is set back" 
     users = add_users(admin, 1)
     scenarios.move_clock(24h)
     answer("user00@lab.example", :status(530))
-    report_each(lab.add_server(admin, "fs1"), users, 150)
+    report_together(lab.add_server(admin, "fs1"), users, 150)
     wait(5s)
     scenarios.move_clock(-24h)
     if each(true, false) { scenarios.start([]) }

@@ -62,8 +62,7 @@ test "a report from the future or with a bad figure is refused" with scenarios {
   with_ann((_, fs1, _) => {
     expect report(fs1, "ann", 150, lab.now() + 6m).text_at("error") == "clock_ahead"
     expect report(fs1, "ann", -1).status() == 400
-    twice = `{"measured_at":"2027-03-01T09:00:00Z","used_bytes":{"ann":150,"ann":160}}`
-    expect fs1.post("/reports", twice).status() == 400
+    expect lab.report_json(fs1, `{"ann":150,"ann":160}`).status() == 400
     expect standing(fs1, "ann") == "within_quota"
     expect report(fs1, "ann", 150, lab.now() + 4m).status() == 200
   })
@@ -71,8 +70,7 @@ test "a report from the future or with a bad figure is refused" with scenarios {
 
 test "accounts without a quota are named, and don't spoil the report" with scenarios {
   with_ann((_, fs1, _) => {
-    mixed = `{"measured_at":"2027-03-01T09:00:00Z","used_bytes":{"#1001":5,"ann":150,"bo":5}}`
-    reply = fs1.post("/reports", mixed)
+    reply = lab.report_json(fs1, `{"#1001":5,"ann":150,"bo":5}`)
     expect reply.json_at("unknown") == `["#1001","bo"]` and reply.int_at("decisions.size") == 1
     expect standing(fs1, "ann") == "in_grace"
     expect fs1.get("/decisions/bo").status() == 404

@@ -281,7 +281,7 @@ test "a delayed warning says that grace has ended, and none asks for less than 0
     _ = lab.set_limits(admin, "cy", 0, 100, 200)
     since = checkpoint()
     set_peer("smtp", :down)
-    _ = lab.report_all(fs1, `{"bo":150,"cy":150}`)
+    _ = lab.report_json(fs1, `{"bo":150,"cy":150}`)
     wait(3s)
     _ = report(fs1, "bo", 160)
 
