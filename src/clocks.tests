@@ -1,22 +1,13 @@
 // Scenes in which a clock runs fast, and is then put right.
 import server/scenarios { TestClient, kill, move_clock, start }
-import ./lab { report_json, report_complete, with_server }
+import ./lab { Cast, report_complete, report_json, with_users }
 
 with scenarios
-
-// Ann, Bo and Cy have limits of 80, 100 and 200 bytes. The scene gets the admin and fs1.
-fn with_users(scene: fn(TestClient, TestClient)) {
-  with_server(() => {
-    admin = lab.log_in("root")
-    for user in ["ann", "bo", "cy"] { _ = lab.set_limits(admin, user, 80, 100, 200) }
-    scene(admin, lab.add_server(admin, "fs1"))
-  })
-}
 
 fn used(admin: TestClient, user: Str) -> Int { admin.get("/users/{user}").int_at("used_bytes") }
 
 test "reports count again once a clock that was a day fast is put right" {
-  with_users((admin, fs1) => {
+  with_users(["ann", "bo", "cy"], Cast { admin, fs1, .. } => {
     move_clock(24h)
     _ = report_complete(fs1, `{"ann":250,"cy":50}`)
     deadline = admin.get("/users/ann").text_at("grace_deadline")
@@ -41,7 +32,7 @@ test "reports count again once a clock that was a day fast is put right" {
 }
 
 test "a report from four minutes ahead still makes the next one late" {
-  with_users((admin, fs1) => {
+  with_users(["ann", "bo", "cy"], Cast { admin, fs1, .. } => {
     _ = report_json(fs1, `{"ann":250}`, lab.now() + 4m)
     expect report_json(fs1, `{"ann":0}`).json_at("outdated") == `["ann"]`
     expect used(admin, "ann") == 250
@@ -49,7 +40,7 @@ test "a report from four minutes ahead still makes the next one late" {
 }
 
 test "a fast figure counts until it's replaced, and its deadline stays where it was" {
-  with_users((admin, fs1) => {
+  with_users(["ann", "bo", "cy"], Cast { admin, fs1, .. } => {
     move_clock(24h)
     _ = report_complete(fs1, `{"ann":150,"cy":50}`)
     deadline = admin.get("/users/ann").text_at("grace_deadline")
@@ -62,7 +53,7 @@ test "a fast figure counts until it's replaced, and its deadline stays where it 
 }
 
 test "a fast time that nothing has replaced makes reports late as the clock catches up with it" {
-  with_users((admin, fs1) => {
+  with_users(["ann", "bo", "cy"], Cast { admin, fs1, .. } => {
     move_clock(24h)
     fast_time = lab.now()
     _ = report_complete(fs1, `{"ann":250,"cy":50}`, fast_time)

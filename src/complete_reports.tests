@@ -1,23 +1,10 @@
 // Scenes in which a file server says that its report is complete.
 import json
 import tasks
-import server/scenarios { Reply, TestClient, checkpoint, kill, power_loss, start, wait }
-import ./lab { report_json, report_complete, with_server }
+import server/scenarios { Reply, kill, power_loss, start, wait }
+import ./lab { Cast, report_complete, report_json, with_confirmed_ann, with_server }
 
 with scenarios
-
-data Cast { admin: TestClient, fs1: TestClient, fs2: TestClient, since: scenarios.Checkpoint }
-
-// Ann, Bo and Cy have limits of 80, 100 and 200 bytes, and Ann has confirmed an address.
-fn with_users(scene: fn(Cast)) {
-  with_server(() => {
-    admin = lab.log_in("root")
-    lab.give_address(lab.add_user(admin, "ann"), "ann@example.com")
-    for user in ["bo", "cy"] { _ = lab.set_limits(admin, user, 80, 100, 200) }
-    (fs1, fs2) = (lab.add_server(admin, "fs1"), lab.add_server(admin, "fs2"))
-    scene(Cast { admin, fs1, fs2, since: checkpoint() })
-  })
-}
 
 fn Cast.view(self, user: Str) -> Reply { @admin.get("/users/{user}") }
 
@@ -47,7 +34,7 @@ fn decisions(receipt: Reply) -> List<Text> {
 }
 
 test "users who move to another server, clean up and come back are counted as they go" {
-  with_users(cast => {
+  with_confirmed_ann(["bo", "cy"], cast => {
     Cast { admin, fs1, fs2, .. } = cast
 
     // Other reports clear nobody.
@@ -105,7 +92,7 @@ test "users who move to another server, clean up and come back are counted as th
 }
 
 test "a refused report clears nobody, and an empty one is refused only if it's complete" {
-  with_users(cast => {
+  with_confirmed_ann(["bo", "cy"], cast => {
     _ = report_json(cast.fs1, `{"ann":120,"bo":90,"cy":10}`)
     views = cast.all_views()
     for refused in [
@@ -127,7 +114,7 @@ test "a refused report clears nobody, and an empty one is refused only if it's c
 }
 
 test "a figure of 0 is removed too, but its user isn't listed" {
-  with_users(cast => {
+  with_confirmed_ann(["bo", "cy"], cast => {
     _ = report_json(cast.fs1, `{"ann":0,"bo":90,"cy":10}`)
     receipt = report_complete(cast.fs1, `{"bo":0}`)
     expect receipt.json_at("cleared") == `["cy"]`
@@ -137,7 +124,7 @@ test "a figure of 0 is removed too, but its user isn't listed" {
 }
 
 test "users are cleared in byte order and keep their plan, even if no listed name has a quota" {
-  with_users(Cast { admin, fs1, .. } => {
+  with_confirmed_ann(["bo", "cy"], Cast { admin, fs1, .. } => {
     _ = lab.set_plan(admin, "student", 30, 50, 120)
     _ = lab.set_default(admin, "student", ["root"])
     _ = report_json(fs1, `{"b":1,"a9":1,"a10":1,"a":1,"_":1,"Root":1}`)
@@ -148,7 +135,7 @@ test "users are cleared in byte order and keep their plan, even if no listed nam
 }
 
 test "a late complete report clears only the figures that aren't newer than it" {
-  with_users(cast => {
+  with_confirmed_ann(["bo", "cy"], cast => {
     now = lab.now()
     for age, user in ["ann", "bo", "cy"] { _ = lab.report(cast.fs1, user, 150, now - 1ms * age) }
     late = report_complete(cast.fs1, `{"root":9}`, now - 1ms)
@@ -158,7 +145,7 @@ test "a late complete report clears only the figures that aren't newer than it" 
 }
 
 test "a late report doesn't bring back a cleared figure, even after a restart or a new key" {
-  with_users(cast => {
+  with_confirmed_ann(["bo", "cy"], cast => {
     now = lab.now()
     _ = report_json(cast.fs1, `{"ann":150,"cy":10}`, now - 3m)
     expect cast.warning_count() == 1
@@ -183,7 +170,7 @@ test "a late report doesn't bring back a cleared figure, even after a restart or
 }
 
 test "a report from before a complete one adds a new user, but not their figure" {
-  with_users(cast => {
+  with_confirmed_ann(["bo", "cy"], cast => {
     _ = lab.set_plan(cast.admin, "student", 80, 100, 200)
     _ = lab.set_default(cast.admin, "student")
     _ = report_complete(cast.fs1, `{"cy":10}`)
@@ -194,7 +181,7 @@ test "a report from before a complete one adds a new user, but not their figure"
 }
 
 test "a new server isn't bound by a complete report from a removed one with its name" {
-  with_users(cast => {
+  with_confirmed_ann(["bo", "cy"], cast => {
     _ = report_complete(cast.fs1, `{"cy":10}`, lab.now() + 4m)
     _ = cast.admin.delete("/servers/fs1")
     _ = lab.report(lab.add_server(cast.admin, "fs1"), "ann", 50)
@@ -203,7 +190,7 @@ test "a new server isn't bound by a complete report from a removed one with its 
 }
 
 test "reports that race end as they would in the order in which they were measured" {
-  with_users(cast => {
+  with_confirmed_ann(["bo", "cy"], cast => {
     now = lab.now()
     _ = report_json(cast.fs1, `{"ann":10,"bo":10,"cy":10}`, now - 4m)
     _ = simulate(
@@ -224,7 +211,7 @@ test "reports that race end as they would in the order in which they were measur
 
 test "whatever fails, a complete report is saved whole or not at all" {
   set_time_limit(2m)
-  with_users(cast => {
+  with_confirmed_ann(["bo", "cy"], cast => {
     earlier = lab.now() - 1m
     _ = report_json(cast.fs1, `{"ann":50,"bo":150,"cy":10}`, earlier)
     views = cast.all_views()
@@ -262,7 +249,7 @@ test "one report clears 9,999 users" {
 
 test "a report may be at most 1 MiB, even if its names have no quota" {
   set_time_limit(2m)
-  with_users(cast => {
+  with_confirmed_ann(["bo", "cy"], cast => {
     _ = lab.report(cast.fs1, "ann", 150)
     names = List.filled_by(50_000, i => i.zero_pad(8))
     expect report_complete(cast.fs1, lab.each_using(names, 1_000_000_000)).status() == 413

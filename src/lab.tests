@@ -16,6 +16,27 @@ pub fn with_server(scene: fn()) {
   scenarios.run(main.main, settings: settings, scene)
 }
 
+// The admin and two file servers. `since` is from when the scene began, after its set-up.
+pub data Cast { admin: TestClient, fs1: TestClient, fs2: TestClient, since: scenarios.Checkpoint }
+
+// The users have limits of 80, 100 and 200 bytes, and haven't been invited.
+pub fn with_users(users: [Text], scene: fn(Cast)) {
+  with_server(() => {
+    admin = log_in("root")
+    for user in users { _ = set_limits(admin, user, 80, 100, 200) }
+    (fs1, fs2) = (add_server(admin, "fs1"), add_server(admin, "fs2"))
+    scene(Cast { admin, fs1, fs2, since: checkpoint() })
+  })
+}
+
+// Ann has those limits too, but has joined and confirmed ann@example.com.
+pub fn with_confirmed_ann(others: [Text] = [], scene: fn(Cast)) {
+  with_users(others, cast => {
+    give_address(add_user(cast.admin, "ann"), "ann@example.com")
+    scene(Cast { ..cast, since: checkpoint() })
+  })
+}
+
 pub fn try_login(name: Str, password: Str) -> Reply {
   anonymous().post("/login", json.object().put("name", name).put("password", password).finish())
 }
@@ -92,6 +113,14 @@ pub fn report(server: TestClient, user: Str, bytes: Int, at: Moment? = none) -> 
 // Returns a report's `used_bytes`, in which all of the names have the same figure.
 pub fn each_using(names: [Text], bytes: Int) -> Text {
   json.encode(Map.of(names, name => (copy name, bytes)))
+}
+
+// Reports the user's figures one after another, with time for any mail to go out.
+pub fn report_in_turn(server: TestClient, user: Str, figures: [Int]) {
+  for bytes in figures {
+    expect report(server, user, bytes).status() == 200
+    scenarios.wait(5s)
+  }
 }
 
 pub fn standing(server: TestClient, user: Str) -> Text {

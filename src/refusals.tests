@@ -1,6 +1,8 @@
-// Scenes in which the relay refuses some recipients, and takes the rest.
-import server/scenarios { Behavior, PeerResponse, TestClient, checkpoint, set_peer_behavior, wait }
-import ./lab { with_server }
+// Scenes in which the relay refuses mail, either all of it or that of some recipients.
+import server/scenarios {
+  Behavior, PeerResponse, TestClient, checkpoint, set_peer, set_peer_behavior, wait,
+}
+import ./lab { Cast, report_in_turn, with_confirmed_ann, with_server }
 
 with scenarios
 
@@ -20,6 +22,48 @@ fn add_users(admin: TestClient, count: Int) -> List<Text> {
 
 fn report_together(server: TestClient, users: [Text], bytes: Int) {
   expect lab.report_json(server, lab.each_using(users, bytes)).status() == 200
+}
+
+test "a warning that a full mailbox refused is sent once there's room" {
+  with_confirmed_ann(Cast { fs1, .. } => {
+    set_peer("smtp", :status(552))
+    report_in_turn(fs1, "ann", [101])
+
+    since = checkpoint()
+    set_peer("smtp", :ok)
+    wait(2h, jumps: 20)
+    expect since.outgoing_calls("MAIL ann@example.com").size == 1
+  })
+}
+
+test "however the relay refuses a warning, it's sent once the relay will take it" {
+  set_time_limit(2m)
+  with_confirmed_ann(Cast { fs1, .. } => {
+    for code in 400..=599 {
+      since = checkpoint()
+      set_peer("smtp", :status(code))
+      report_in_turn(fs1, "ann", [0, 101])
+      set_peer("smtp", :ok)
+      wait(2h, jumps: 2)
+      expect since.outgoing_calls("MAIL").size == 1
+    }
+  })
+}
+
+test "a refused warning is tried every ten minutes, and holds up no other" {
+  with_confirmed_ann(Cast { admin, fs1, .. } => {
+    lab.give_address(lab.add_user(admin, "bo"), "bo@example.com")
+    since = checkpoint()
+    set_peer("smtp", :status(550))
+    report_in_turn(fs1, "ann", [101])
+    wait(25m, jumps: 25)
+    expect since.outgoing_calls("RCPT ann@example.com").size == 3
+
+    set_peer("smtp", :ok)
+    _ = lab.report(fs1, "bo", 101)
+    wait(5s)
+    expect since.outgoing_calls("MAIL bo@example.com").size == 1
+  })
 }
 
 test "five warnings that get 530 hold up none of the other 35, and are sent later" {

@@ -1,18 +1,9 @@
 import tasks
-import server/scenarios { TestClient, anonymous, move_clock, power_loss, start }
-import ./lab { log_in, report, standing, with_server }
-
-// Ann's limits are 80, 100 and 200 bytes. The scene gets the admin and two file servers.
-fn with_ann(scene: fn(TestClient, TestClient, TestClient)) {
-  with_server(() => {
-    admin = log_in("root")
-    _ = lab.set_limits(admin, "ann", 80, 100, 200)
-    scene(admin, lab.add_server(admin, "fs1"), lab.add_server(admin, "fs2"))
-  })
-}
+import server/scenarios { anonymous, move_clock, power_loss, start }
+import ./lab { Cast, report, standing, with_users }
 
 test "grace runs out without another report, and a power loss doesn't restart it" with scenarios {
-  with_ann((_, fs1, _) => {
+  with_users(["ann"], Cast { fs1, .. } => {
     expect report(fs1, "ann", 101).json_at("decisions.0")
       == `{"user":"ann","may_write":true,"standing":"in_grace"}`
     move_clock(59m)
@@ -29,7 +20,7 @@ test "grace runs out without another report, and a power loss doesn't restart it
 }
 
 test "usage is the sum of each server's latest figure" with scenarios {
-  with_ann((_, fs1, fs2) => {
+  with_users(["ann"], Cast { fs1, fs2, .. } => {
     for _ in 0..3 { _ = report(fs1, "ann", 100) }
     expect standing(fs2, "ann") == "within_quota"
     _ = report(fs2, "ann", 100)
@@ -40,14 +31,14 @@ test "usage is the sum of each server's latest figure" with scenarios {
 }
 
 test "servers that report at the same time are both counted" with scenarios {
-  with_ann((_, fs1, fs2) => {
+  with_users(["ann"], Cast { fs1, fs2, .. } => {
     _ = simulate(only: [], () => tasks.map([fs1, fs2], server => report(server, "ann", 100)))
     expect standing(fs1, "ann") == "at_hard_limit"
   })
 }
 
 test "a late report is ignored, but only beside its own server's" with scenarios {
-  with_ann((_, fs1, fs2) => {
+  with_users(["ann"], Cast { fs1, fs2, .. } => {
     earlier = lab.now() - 1m
     _ = report(fs1, "ann", 150)
     late = report(fs1, "ann", 0, earlier)
@@ -59,7 +50,7 @@ test "a late report is ignored, but only beside its own server's" with scenarios
 }
 
 test "a report from the future or with a bad figure is refused" with scenarios {
-  with_ann((_, fs1, _) => {
+  with_users(["ann"], Cast { fs1, .. } => {
     expect report(fs1, "ann", 150, lab.now() + 6m).text_at("error") == "clock_ahead"
     expect report(fs1, "ann", -1).status() == 400
     expect lab.report_json(fs1, `{"ann":150,"ann":160}`).status() == 400
@@ -69,7 +60,7 @@ test "a report from the future or with a bad figure is refused" with scenarios {
 }
 
 test "accounts without a quota are named, and don't spoil the report" with scenarios {
-  with_ann((_, fs1, _) => {
+  with_users(["ann"], Cast { fs1, .. } => {
     reply = lab.report_json(fs1, `{"#1001":5,"ann":150,"bo":5}`)
     expect reply.json_at("unknown") == `["#1001","bo"]` and reply.int_at("decisions.size") == 1
     expect standing(fs1, "ann") == "in_grace"
@@ -79,7 +70,7 @@ test "accounts without a quota are named, and don't spoil the report" with scena
 }
 
 test "new limits apply at once, and a longer grace doesn't move a deadline" with scenarios {
-  with_ann((admin, fs1, _) => {
+  with_users(["ann"], Cast { admin, fs1, .. } => {
     _ = report(fs1, "ann", 90)
     _ = lab.set_limits(admin, "ann", 50, 60, 200)
     expect standing(fs1, "ann") == "in_grace"
@@ -93,7 +84,7 @@ test "new limits apply at once, and a longer grace doesn't move a deadline" with
 }
 
 test "only a live key may report or ask" with scenarios {
-  with_ann((admin, fs1, _) => {
+  with_users(["ann"], Cast { admin, fs1, .. } => {
     key_id = admin.get("/servers").text_at("servers.0.keys.0.id")
     _ = admin.delete("/servers/fs1/keys/{key_id}")
     for client in [anonymous(), admin, fs1] {
@@ -105,7 +96,7 @@ test "only a live key may report or ask" with scenarios {
 }
 
 test "a report that races its server's or its user's removal leaves nothing behind" with scenarios {
-  with_ann((admin, fs1, fs2) => {
+  with_users(["ann"], Cast { admin, fs1, fs2, .. } => {
     _ = report(fs2, "ann", 10)
     is_server = each(true, false)
     (reported, removed) = simulate(
@@ -126,7 +117,7 @@ test "a report that races its server's or its user's removal leaves nothing behi
 }
 
 test "a late report that races a newer one never wins" with scenarios {
-  with_ann((admin, fs1, _) => {
+  with_users(["ann"], Cast { admin, fs1, .. } => {
     now = lab.now()
     replies = simulate(
       only: [],

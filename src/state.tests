@@ -10,8 +10,8 @@ const limits = Limits { rearm_bytes: 80, soft_bytes: 100, hard_bytes: 200 }
 const start = Moment.epoch()
 const later = Moment.epoch() + 1h
 
-// Gives the user a new quota with this usage, as if they had no history.
-fn restart(edit state: State, user: Str, bytes: ByteCount, at: Moment) {
+// Gives the user a new quota with this usage, all of it on fs1, as if they had no history.
+fn put_fresh_usage(edit state: State, user: Str, bytes: ByteCount, at: Moment) {
   state.quotas.put(user, Quota(limits).updated(limits, bytes, at))
   state.figures.put((user, "fs1"), Figure { bytes, measured_at: at })
 }
@@ -52,8 +52,8 @@ fn with_keys(scene: fn(Keys)) {
 // soft. The caller is "admin", a file server's name, or else an id.
 fn Keys.allow(self, caller: Str, now: Moment = later, make_edit: fn(edit State)) -> Bool {
   var before = State {}
-  restart(edit before, "ann", 150, start)
-  restart(edit before, "bo", 0, start)
+  put_fresh_usage(edit before, "ann", 150, start)
+  put_fresh_usage(edit before, "bo", 0, start)
 
   // Older data may have names that differ only in case, and those servers go on working.
   for server in ["fs1", "FS1", "fs2"] { before.servers.put(server, FileServer {}) }
@@ -139,18 +139,19 @@ test "only an admin or a file server adds a user, and a file server only on the 
 
 test "a deadline can't be moved, cleared early or set to another time" {
   with_keys(keys => {
-    expect keys.allow("fs1", state => restart(edit state, "ann", 79, later))
-    expect not keys.allow("fs1", state => restart(edit state, "ann", 80, later))
-    expect not keys.allow("fs1", state => restart(edit state, "ann", 150, later))
-    expect keys.allow("fs1", state => restart(edit state, "bo", 150, later))
-    expect not keys.allow("fs1", state => restart(edit state, "bo", 150, start))
+    expect keys.allow("fs1", state => put_fresh_usage(edit state, "ann", 79, later))
+    expect not keys.allow("fs1", state => put_fresh_usage(edit state, "ann", 80, later))
+    expect not keys.allow("fs1", state => put_fresh_usage(edit state, "ann", 150, later))
+    expect keys.allow("fs1", state => put_fresh_usage(edit state, "bo", 150, later))
+    expect not keys.allow("fs1", state => put_fresh_usage(edit state, "bo", 150, start))
   })
 }
 
 test "only a file server's own key reports its figures, and only an admin removes them at will" {
   with_keys(keys => {
     caller = each("admin", "ann's id", "fs1", "fs2", "key:unknown", "")
-    expect (caller == "fs1") == keys.allow(caller, state => restart(edit state, "bo", 5, later))
+    expect (caller == "fs1")
+      == keys.allow(caller, state => put_fresh_usage(edit state, "bo", 5, later))
     expect (caller == "admin") == keys.allow(caller, state => state.figures.remove(("bo", "fs1")))
     expect (caller == "fs1") == keys.allow(caller, state => note_complete(edit state, later))
   })
@@ -185,7 +186,7 @@ test "usage can't pass from one user to another, or outlast its user or its figu
 
 test "an older figure never replaces a newer one" {
   with_keys(keys => {
-    expect not keys.allow("fs1", state => restart(edit state, "bo", 5, start - 1ms))
+    expect not keys.allow("fs1", state => put_fresh_usage(edit state, "bo", 5, start - 1ms))
   })
 }
 
@@ -211,7 +212,7 @@ test "a late report never undoes a complete one" {
     expect not keys.allow("fs1", state => note_complete(edit state, none))
     expect (at == start - 1m) == keys.allow("fs1", state => {
       add_cy(edit state, "student")
-      restart(edit state, "cy", 5, at)
+      put_fresh_usage(edit state, "cy", 5, at)
     })
   })
 }
@@ -220,13 +221,13 @@ test "a saved time gives way to an older one only if it's more than five minutes
   with_keys(keys => {
     lead = each(5m, 5m + 1ms)
     expect (lead > 5m)
-      == keys.allow("fs1", start - lead, state => restart(edit state, "bo", 5, start - 1ms))
+      == keys.allow("fs1", start - lead, state => put_fresh_usage(edit state, "bo", 5, start - 1ms))
     expect (lead > 5m)
       == keys.allow("fs1", start - lead, state => state.figures.remove(("bo", "fs1")))
 
     now = start - 1m - lead
     expect (lead > 5m) == keys.allow("fs1", now, state => note_complete(edit state, now))
-    expect (lead > 5m) == keys.allow("fs1", now, state => restart(edit state, "bo", 5, now))
+    expect (lead > 5m) == keys.allow("fs1", now, state => put_fresh_usage(edit state, "bo", 5, now))
   })
 }
 

@@ -1,32 +1,13 @@
 import tasks
-import server/scenarios { TestClient, checkpoint, last_as_reply, power_loss, set_peer, start, wait }
-import ./lab { give_address, report, with_server }
+import server/scenarios { checkpoint, last_as_reply, power_loss, set_peer, start, wait }
+import ./lab { Cast, give_address, log_in, report, report_in_turn, with_confirmed_ann }
 import ./quota { Limits }
 
-data Cast { admin: TestClient, fs1: TestClient, ann: TestClient }
-
-// Ann's limits are 80, 100 and 200 bytes, and she has confirmed ann@example.com.
-fn with_ann(scene: fn(Cast)) {
-  with_server(() => {
-    admin = lab.log_in("root")
-    ann = lab.add_user(admin, "ann")
-    give_address(ann, "ann@example.com")
-    scene(Cast { admin, fs1: lab.add_server(admin, "fs1"), ann })
-  })
-}
-
-// Reports each of Ann's figures, with time for any mail to go out.
-fn report_each(server: TestClient, figures: [Int]) {
-  for bytes in figures {
-    expect report(server, "ann", bytes).status() == 200
-    wait(5s)
-  }
-}
-
 test "hovering sends one mail, and falling below the rearm level allows another" with scenarios {
-  with_ann(Cast { fs1, ann, .. } => {
+  with_confirmed_ann(Cast { fs1, .. } => {
+    ann = log_in("ann")
     since = checkpoint()
-    report_each(fs1, [100, 101, 99, 102, 80, 250, 101])
+    report_in_turn(fs1, "ann", [100, 101, 99, 102, 80, 250, 101])
     mails = since.outgoing_calls("MAIL ann@example.com")
     expect mails.size == 1
     for fact in [
@@ -38,14 +19,14 @@ test "hovering sends one mail, and falling below the rearm level allows another"
       expect last_as_reply(mails).body.contains(fact)
     }
 
-    report_each(fs1, [79, 200, 99, 101])
+    report_in_turn(fs1, "ann", [79, 200, 99, 101])
     expect since.outgoing_calls("MAIL").size == 2
     expect last_as_reply(since.outgoing_calls("MAIL")).body.contains("You can't write now")
   })
 }
 
 test "servers that take a user over soft together send one mail" with scenarios {
-  with_ann(Cast { admin, fs1, .. } => {
+  with_confirmed_ann(Cast { admin, fs1, .. } => {
     servers = [fs1, lab.add_server(admin, "fs2"), lab.add_server(admin, "fs3")]
     since = checkpoint()
     _ = simulate(only: [], () => tasks.map(servers, server => report(server, "ann", 60)))
@@ -55,9 +36,9 @@ test "servers that take a user over soft together send one mail" with scenarios 
 }
 
 test "lowering soft below a user's usage warns them" with scenarios {
-  with_ann(Cast { admin, fs1, .. } => {
+  with_confirmed_ann(Cast { admin, fs1, .. } => {
     since = checkpoint()
-    report_each(fs1, [90])
+    report_in_turn(fs1, "ann", [90])
     for soft in [70, 60] { _ = lab.set_limits(admin, "ann", 50, soft, 200) }
     wait(10s)
     expect since.outgoing_calls("MAIL").size == 1
@@ -65,24 +46,25 @@ test "lowering soft below a user's usage warns them" with scenarios {
 }
 
 test "an unconfirmed address gets no warning, even once it's confirmed" with scenarios {
-  with_ann(Cast { fs1, ann, .. } => {
+  with_confirmed_ann(Cast { fs1, .. } => {
+    ann = log_in("ann")
     _ = ann.delete("/me/address")
     code = lab.mailed_code(ann, "new@example.com")
     since = checkpoint()
-    report_each(fs1, [101])
+    report_in_turn(fs1, "ann", [101])
     expect lab.confirm(ann, "new@example.com", code).text_at("standing") == "in_grace"
-    report_each(fs1, [102])
+    report_in_turn(fs1, "ann", [102])
     expect since.outgoing_calls("MAIL").is_empty()
 
-    report_each(fs1, [0, 101])
+    report_in_turn(fs1, "ann", [0, 101])
     expect since.outgoing_calls("MAIL new@example.com").size == 1
   })
 }
 
 test "a warning outlasts a long outage and a power loss, unless it's out of date" with scenarios {
-  with_ann(Cast { fs1, .. } => {
+  with_confirmed_ann(Cast { fs1, .. } => {
     set_peer("smtp", :down)
-    report_each(fs1, [101, 0, 102])
+    report_in_turn(fs1, "ann", [101, 0, 102])
     wait(100h, jumps: 10)
     power_loss()
     start([])
@@ -95,52 +77,11 @@ test "a warning outlasts a long outage and a power loss, unless it's out of date
   })
 }
 
-test "a warning that a full mailbox refused is sent once there's room" with scenarios {
-  with_ann(Cast { fs1, .. } => {
-    set_peer("smtp", :status(552))
-    report_each(fs1, [101])
-
-    since = checkpoint()
-    set_peer("smtp", :ok)
-    wait(2h, jumps: 20)
-    expect since.outgoing_calls("MAIL ann@example.com").size == 1
-  })
-}
-
-test "however the relay refuses a warning, it's sent once the relay will take it" with scenarios {
-  set_time_limit(2m)
-  with_ann(Cast { fs1, .. } => {
-    for code in 400..=599 {
-      since = checkpoint()
-      set_peer("smtp", :status(code))
-      report_each(fs1, [0, 101])
-      set_peer("smtp", :ok)
-      wait(2h, jumps: 2)
-      expect since.outgoing_calls("MAIL").size == 1
-    }
-  })
-}
-
-test "a refused warning is tried every ten minutes, and holds up no other" with scenarios {
-  with_ann(Cast { admin, fs1, .. } => {
-    give_address(lab.add_user(admin, "bo"), "bo@example.com")
-    since = checkpoint()
-    set_peer("smtp", :status(550))
-    report_each(fs1, [101])
-    wait(25m, jumps: 25)
-    expect since.outgoing_calls("RCPT ann@example.com").size == 3
-
-    set_peer("smtp", :ok)
-    _ = report(fs1, "bo", 101)
-    wait(5s)
-    expect since.outgoing_calls("MAIL bo@example.com").size == 1
-  })
-}
-
 test "a waiting warning isn't sent once its address or its user has gone" with scenarios {
-  with_ann(Cast { admin, fs1, ann } => {
+  with_confirmed_ann(Cast { admin, fs1, .. } => {
+    ann = log_in("ann")
     set_peer("smtp", :down)
-    report_each(fs1, [101])
+    report_in_turn(fs1, "ann", [101])
     removal = if each(true, false) { ann.delete("/me/address") } else { admin.delete("/users/ann") }
     expect removal.status() == 204
 
@@ -152,10 +93,11 @@ test "a waiting warning isn't sent once its address or its user has gone" with s
 }
 
 test "a waiting warning goes to the address that its user has when it's sent" with scenarios {
-  with_ann(Cast { fs1, ann, .. } => {
+  with_confirmed_ann(Cast { fs1, .. } => {
+    ann = log_in("ann")
     code = lab.mailed_code(ann, "new@example.com")
     set_peer("smtp", :down)
-    report_each(fs1, [101])
+    report_in_turn(fs1, "ann", [101])
     expect lab.confirm(ann, "new@example.com", code).status() == 200
 
     since = checkpoint()
@@ -167,13 +109,13 @@ test "a waiting warning goes to the address that its user has when it's sent" wi
 }
 
 test "a waiting warning doesn't pass to the next user with that name" with scenarios {
-  with_ann(Cast { admin, fs1, .. } => {
+  with_confirmed_ann(Cast { admin, fs1, .. } => {
     code = lab.mailed_code(lab.add_user(admin, "bo"), "new@example.com")
     set_peer("smtp", :down)
-    report_each(fs1, [101])
+    report_in_turn(fs1, "ann", [101])
     expect admin.delete("/users/ann").status() == 204
     expect lab.confirm(lab.add_user(admin, "ann"), "new@example.com", code).status() == 200
-    report_each(fs1, [102])
+    report_in_turn(fs1, "ann", [102])
 
     since = checkpoint()
     set_peer("smtp", :ok)
@@ -185,14 +127,14 @@ test "a waiting warning doesn't pass to the next user with that name" with scena
 
 test "whatever fails, a crossing is mailed, and any copy has the same id" with scenarios {
   set_time_limit(2m)
-  with_ann(Cast { fs1, .. } => {
+  with_confirmed_ann(Cast { fs1, .. } => {
     since = checkpoint()
     simulate(() => {
       _ = report(fs1, "ann", 101)
       wait(1s)
     })
 
-    report_each(fs1, [101])
+    report_in_turn(fs1, "ann", [101])
     wait(20m, jumps: 10)
     ids = since.outgoing_calls("MAIL").map(call => last_as_reply([call]).header("message-id"))
     expect ids.first() is some(first) and ids.all(id => id == first)
@@ -223,7 +165,8 @@ test "a warning that an older build queued can still be read" {
 }
 
 test "a warning goes to the mailbox that got the code, however it's spelled" with scenarios {
-  with_ann(Cast { fs1, ann, .. } => {
+  with_confirmed_ann(Cast { fs1, .. } => {
+    ann = log_in("ann")
     email =
       each("A..B@Example.com", "ann+x@example.com", "ÜNÏ@BÜCHER.example", "ann@BÜCHER.example")
     since = checkpoint()
@@ -233,7 +176,7 @@ test "a warning goes to the mailbox that got the code, however it's spelled" wit
     expect lab.confirm(ann, "ann@example.com", code).status() == 403
     expect lab.confirm(ann, email, code).status() == 200
 
-    report_each(fs1, [101])
+    report_in_turn(fs1, "ann", [101])
     expect since.places_reached(code) is [:mail(_)]
     expect since.places_reached("(101 bytes)") == since.places_reached(code)
   })
@@ -249,10 +192,10 @@ fn delayed_warning(since: scenarios.Checkpoint, address: Str) -> scenarios.Reply
 }
 
 test "a delayed warning has the limits that were raised meanwhile" with scenarios {
-  with_ann(Cast { admin, fs1, .. } => {
+  with_confirmed_ann(Cast { admin, fs1, .. } => {
     since = checkpoint()
     set_peer("smtp", :down)
-    report_each(fs1, [250])
+    report_in_turn(fs1, "ann", [250])
     _ = lab.set_limits(admin, "ann", 80, 1_000, 2_000)
 
     mail = delayed_warning(since, "ann@example.com")
@@ -272,7 +215,7 @@ test "a delayed warning has the limits that were raised meanwhile" with scenario
 }
 
 test "a delayed warning says that grace has ended, and none asks for less than 0" with scenarios {
-  with_ann(Cast { admin, fs1, .. } => {
+  with_confirmed_ann(Cast { admin, fs1, .. } => {
     for user in ["bo", "cy"] {
       give_address(lab.add_user(admin, user), "{user}@example.com")
     }
@@ -296,9 +239,9 @@ test "a delayed warning says that grace has ended, and none asks for less than 0
   })
 }
 
-// Checks all that a warning says against what its user is shown now.
-fn expect_true(mail: Str, user: TestClient) {
-  me = user.get("/me")
+// Checks all that a warning says against what Ann is shown now.
+fn expect_true(mail: Str) {
+  me = log_in("ann").get("/me")
   (used, soft) = (me.int_at("used_bytes"), me.int_at("limits.soft_bytes"))
   (rearm, hard) = (me.int_at("limits.rearm_bytes"), me.int_at("limits.hard_bytes"))
   for (name, bytes) in [("using", used), ("soft limit of", soft), ("hard limit of", hard)] {
@@ -344,18 +287,18 @@ fn Cast.apply(self, change: Meanwhile) {
 test "whatever changes while a warning waits, it's true when it's sent" (changes: [Meanwhile; 3])
     with scenarios {
   set_time_limit(2m)
-  with_ann(cast => {
+  with_confirmed_ann(cast => {
     since = checkpoint()
     set_peer("smtp", each(:down, :status(550)))
-    report_each(cast.fs1, [120])
+    report_in_turn(cast.fs1, "ann", [120])
     for change in changes { cast.apply(change) }
     mail = delayed_warning(since, "ann@example.com")
-    expect_true("{mail.header("subject")}\n{mail.body}", cast.ann)
+    expect_true("{mail.header("subject")}\n{mail.body}")
   })
 }
 
 test "a slow relay isn't given a warning that has stopped being true" with scenarios {
-  with_ann(cast => {
+  with_confirmed_ann(cast => {
     lab.take_over_relay()
     _ = report(cast.fs1, "ann", 120)
     for reply in ["220 relay", "250 relay", "250 ok", "250 ok"] { _ = lab.say_as_relay(reply) }
@@ -366,12 +309,12 @@ test "a slow relay isn't given a warning that has stopped being true" with scena
     for reply in ["250 relay", "250 ok", "250 ok"] { _ = lab.say_as_relay(reply) }
     mail = lab.say_as_relay("354 go on")
     expect mail.ends_with("\r\n.\r\n")
-    expect_true(mail.replace("=\r\n", ""), cast.ann)  // A long line is sent in pieces.
+    expect_true(mail.replace("=\r\n", ""))  // A long line is sent in pieces.
   })
 }
 
 test "a copy keeps its Message-ID, though its words have changed" with scenarios {
-  with_ann(cast => {
+  with_confirmed_ann(cast => {
     lab.take_over_relay()
     _ = report(cast.fs1, "ann", 120)
     var ids = Set<Text>()
@@ -379,7 +322,7 @@ test "a copy keeps its Message-ID, though its words have changed" with scenarios
       expect lab.calls_relay_within(1m)  // This hangs up before the last copy was confirmed.
       for reply in ["250 relay", "250 ok", "250 ok"] { _ = lab.say_as_relay(reply) }
       mail = lab.say_as_relay("354 go on")
-      expect_true(mail.replace("=\r\n", ""), cast.ann)
+      expect_true(mail.replace("=\r\n", ""))
       for line in mail.lines() {
         if line.starts_with("Message-ID:") { ids.add(line) }
       }
@@ -392,7 +335,8 @@ test "a copy keeps its Message-ID, though its words have changed" with scenarios
 }
 
 test "raising soft without rearm keeps an old deadline, and earns no new warning" with scenarios {
-  with_ann(Cast { admin, fs1, ann } => {
+  with_confirmed_ann(Cast { admin, fs1, .. } => {
+    ann = log_in("ann")
     _ = admin.put("/users/ann", lab.limits_json(80, 100, 200, grace: 2))
     since = checkpoint()
     _ = report(fs1, "ann", 150)
