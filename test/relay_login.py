@@ -1,25 +1,24 @@
 #!/usr/bin/env python3
 """Runs the built server against a relay that takes mail only after TLS and a login.
 
-A scene can't show this, since its relay takes any password, or none. This expects what run.py does,
-and the openssl command.
+A scene can't show this, since its relay takes any password, or none. This needs the openssl command.
 """
 import base64
-import email.policy
 import os
 import socketserver
 import ssl
 import subprocess
-import threading
 import time
 
-from run import PASSWORD, call, confirm_address, inbox, log_in, report, start
+from harness import (
+    add_key, call, confirm_address, inbox, log_in, receive_mail, report, start_relay, start_server,
+)
 
 USER, SECRET = "quotas", "the relay's password"
 refused = []  # the commands that came without TLS, or without the right login
 
 
-class Relay(socketserver.BaseRequestHandler):
+class LoginRelay(socketserver.BaseRequestHandler):
     def handle(self):
         self.has_tls = self.has_login = False
         self.lines = self.request.makefile("rb")
@@ -48,12 +47,11 @@ class Relay(socketserver.BaseRequestHandler):
             return "530 5.7.0 log in first, over TLS"
         if command == "DATA":
             self.say("354 go on")
-            message = b"".join(iter(self.lines.readline, b".\r\n"))
-            inbox.put(email.message_from_bytes(message, policy=email.policy.default))
+            receive_mail(self.lines)
         return "235 welcome" if command == "AUTH" else "250 ok"
 
 
-def start_relay():
+def start_login_relay():
     subprocess.run(
         "openssl req -x509 -newkey rsa:2048 -nodes -days 2 -keyout relay.key -out relay.pem"
         " -subj /CN=relay -addext subjectAltName=IP:127.0.0.1"
@@ -61,17 +59,15 @@ def start_relay():
         check=True,
         capture_output=True,
     )
-    relay = socketserver.ThreadingTCPServer(("127.0.0.1", 0), Relay)
-    relay.daemon_threads = True
+    relay = start_relay(LoginRelay)
     relay.tls = ssl.SSLContext(ssl.PROTOCOL_TLS_SERVER)
     relay.tls.load_cert_chain("relay.pem", "relay.key")
-    threading.Thread(target=relay.serve_forever, daemon=True).start()
     return relay
 
 
 def main():
-    server = start(
-        start_relay(),
+    server = start_server(
+        start_login_relay(),
         SMTP_LOGIN=f"{USER}:{SECRET}@127.0.0.1",
         SSL_CERT_FILE=os.path.abspath("relay.pem"),
     )
@@ -81,8 +77,8 @@ def main():
         call(admin, "PUT", "/users/ann", limits, status=201)
         confirm_address(admin, "ann")
 
-        key = call(admin, "POST", "/servers/fs1/keys", {"password": PASSWORD}, status=201)["key"]
-        assert report(key, 150, ["ann"])[0]["standing"] == "in_grace"
+        key = add_key(admin, "fs1")
+        assert report(key, ["ann"], 150)["decisions"][0]["standing"] == "in_grace"
         warning = inbox.get(timeout=30)
         assert "150 bytes" in warning.get_content() and "ann@lab.example" in warning["to"]
         time.sleep(2)
