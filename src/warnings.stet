@@ -118,33 +118,51 @@ fn subject(quota: Quota) -> Text {
 }
 
 fn text(warning: Warning, quota: Quota, now: Moment) -> Text {
-  limits = quota.limits
-  over = if quota.used_bytes > limits.soft_bytes { "over" } else { "no longer over" }
-  writing = match quota.standing(now) {
-    :within_quota =>
-      "You can write now, but you'll be blocked at once if you reach your hard limit of"
-    :in_grace => "You can write until your deadline, but you'll be blocked at once if you reach your hard limit of"
-    :grace_expired =>
-      "You can't write now, because your grace has ended, though you're below your hard limit of"
-    :at_hard_limit => "You can't write now, because you've reached your hard limit of"
-  }
-
-  ends = if now < warning.deadline { "ends" } else { "ended" }
-  clearing: Text = if limits.rearm_bytes == 0 {
-    "Cleaning up can't clear that deadline, so ask an admin about clearing it"
-  } else {
-    "That deadline stays until you clean up to below {size(limits.rearm_bytes)}"
-  }
-
   """
-    The account {warning.user} is using {size(quota.used_bytes)}, which is {over} its soft limit of {size(limits.soft_bytes)}.
+    {usage_sentence(warning.user, quota)}
 
-    {writing} {size(limits.hard_bytes)}.
+    {writing_sentence(quota, now)}
 
-    Your grace period {ends} at {warning.deadline}. From then on, you're blocked whenever you're over the soft limit.
+    {deadline_sentence(warning.deadline, now)} From then on, you're blocked whenever you're over the soft limit.
 
-    {clearing}. Until it's cleared, you won't get another warning or another grace period.
+    {clearing_sentence(quota)} Until it's cleared, you won't get another warning or another grace period.
     """
+}
+
+fn usage_sentence(user: Str, quota: Quota) -> Text {
+  (used, soft) = (size(quota.used_bytes), size(quota.limits.soft_bytes))
+  if quota.used_bytes > quota.limits.soft_bytes {
+    "The account {user} is using {used}, which is over its soft limit of {soft}."
+  } else {
+    "The account {user} is using {used}, which is no longer over its soft limit of {soft}."
+  }
+}
+
+fn writing_sentence(quota: Quota, now: Moment) -> Text {
+  hard = size(quota.limits.hard_bytes)
+  match quota.standing(now) {
+    :within_quota =>
+      "You can write now, but you'll be blocked at once if you reach your hard limit of {hard}."
+    :in_grace => "You can write until your deadline, but you'll be blocked at once if you reach your hard limit of {hard}."
+    :grace_expired => "You can't write now, because your grace has ended, though you're below your hard limit of {hard}."
+    :at_hard_limit => "You can't write now, because you've reached your hard limit of {hard}."
+  }
+}
+
+fn deadline_sentence(deadline: Moment, now: Moment) -> Text {
+  if now < deadline {
+    "Your grace period ends at {deadline}."
+  } else {
+    "Your grace period ended at {deadline}."
+  }
+}
+
+fn clearing_sentence(quota: Quota) -> Text {
+  if quota.limits.rearm_bytes == 0 {
+    "Cleaning up can't clear that deadline, so ask an admin about clearing it."
+  } else {
+    "That deadline stays until you clean up to below {size(quota.limits.rearm_bytes)}."
+  }
 }
 
 fn size(bytes: Int) -> Text {

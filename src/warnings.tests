@@ -1,7 +1,7 @@
 import tasks
 import server/scenarios { checkpoint, last_as_reply, power_loss, set_peer, start, wait }
 import ./lab { Cast, give_address, log_in, report, report_in_turn, with_confirmed_ann }
-import ./quota { Limits }
+import ./quota { ByteCount, Limits }
 
 test "hovering sends one mail, and falling below the rearm level allows another" with scenarios {
   with_confirmed_ann(Cast { fs1, .. } => {
@@ -155,6 +155,41 @@ test "a warning gives each limit its own name" {
   ] {
     expect text(warning, quota, now).contains(fact)
   }
+}
+
+// Returns the words of a warning for a crossing at the epoch, as they'd be some time later.
+fn words_for(rearm_bytes: ByteCount, used_bytes: ByteCount, delay: Duration) -> Text {
+  limits = Limits { rearm_bytes, soft_bytes: 100, hard_bytes: 200, grace_seconds: 3_600 }
+  crossed = Quota(limits).updated(limits, 150, Moment.epoch())
+  now = Moment.epoch() + delay
+  text(Warning("ann", crossed), crossed.updated(limits, used_bytes, now), now)
+}
+
+test "a warning reads word for word as it should, in each standing" {
+  expect words_for(80, 150, 0s) == """
+    The account ann is using 150 B (150 bytes), which is over its soft limit of 100 B (100 bytes).
+
+    You can write until your deadline, but you'll be blocked at once if you reach your hard limit of 200 B (200 bytes).
+
+    Your grace period ends at 1970-01-01T01:00:00.000Z. From then on, you're blocked whenever you're over the soft limit.
+
+    That deadline stays until you clean up to below 80 B (80 bytes). Until it's cleared, you won't get another warning or another grace period.
+    """
+
+  expect words_for(0, 100, 1h) == """
+    The account ann is using 100 B (100 bytes), which is no longer over its soft limit of 100 B (100 bytes).
+
+    You can write now, but you'll be blocked at once if you reach your hard limit of 200 B (200 bytes).
+
+    Your grace period ended at 1970-01-01T01:00:00.000Z. From then on, you're blocked whenever you're over the soft limit.
+
+    Cleaning up can't clear that deadline, so ask an admin about clearing it. Until it's cleared, you won't get another warning or another grace period.
+    """
+
+  expect words_for(80, 150, 1h).lines()[2]
+    == "You can't write now, because your grace has ended, though you're below your hard limit of 200 B (200 bytes)."
+  expect words_for(80, 200, 0s).lines()[2]
+    == "You can't write now, because you've reached your hard limit of 200 B (200 bytes)."
 }
 
 test "a warning that an older build queued can still be read" {
