@@ -8,7 +8,7 @@ import server/jobs
 import server/rate
 import server/saved_state { Tx }
 import server/verbs { Verbs }
-import ./mailer { Mailer }
+import ./mailer { Letter, Mailer }
 import ./state { database, max_users, State }
 import ./users
 
@@ -25,10 +25,15 @@ pub fn add_routes(edit router: http.Router<Text>, mailer: Mailer) {
 
 // This is the only mail that an unconfirmed address gets.
 fn send_code(mailer: Mailer, address: smtp.Address, code: Str) {
-  claim before Mailer.send(_, to, _, body, _, _) { to == address and body == code_text(code) }
+  claim before Mailer.send(_, letter, _) { letter.to == address and letter.text == code_text(code) }
 
   subject = "Confirm your address for disk quota warnings"
-  jobs.require_sent(mailer.send(address, subject, code_text(code), "", () => true))
+  jobs.require_sent(mailer.send(Letter {
+    kind: :code,
+    to: address,
+    subject,
+    text: code_text(code),
+  }))
 }
 
 fn code_text(code: Str) -> Text {

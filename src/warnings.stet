@@ -6,7 +6,7 @@ import smtp
 import server/http
 import server/jobs
 import server/saved_state { Tx }
-import ./mailer { Mailer, put_off }
+import ./mailer { Letter, Mailer }
 import ./quota { Quota }
 import ./state { database, State }
 
@@ -55,16 +55,16 @@ pub fn add_sender(edit router: http.Router<Text>, mailer: Mailer) {
 fn send(mailer: Mailer, job: jobs.Job<Warning>) {
   // A try mails this warning, at most once, as its user's quota and address are now.
   claim Mailer.send.calls.size <= 1
-  claim before Mailer.send(_, mailed_to, title, body, key, _) {
+  claim before Mailer.send(_, letter, _) {
     last saved_state.Database<State>.state returned state
       and last Clock.now returned now
       and is_wanted(state, job.value)
       and state.accounts.row(job.value.user)?.address is some(confirmed)
-      and smtp.Address.parse_international(confirmed) == some(mailed_to)
+      and smtp.Address.parse_international(confirmed) == some(letter.to)
       and state.quotas.row(job.value.user) is some(quota)
-      and title == subject(quota)
-      and body == text(job.value, quota, now)
-      and key == job.idempotency_key
+      and letter.subject == subject(quota)
+      and letter.text == text(job.value, quota, now)
+      and letter.key == job.idempotency_key
   }
 
   // The job ends only once the relay has the mail, or it's no longer wanted.
@@ -79,15 +79,11 @@ fn send(mailer: Mailer, job: jobs.Job<Warning>) {
 
   draft = draft_of(job.value, database.state(), Clock.now()) else return
   to = smtp.Address.parse_international(draft.address) else panic("a confirmed address is valid")
-  sent = mailer.send(to, draft.subject, draft.text, job.idempotency_key, () => {
+  key = job.idempotency_key
+  letter = Letter { kind: :warning, to, subject: draft.subject, text: draft.text, key }
+  jobs.require_sent(mailer.send(letter, is_still_true: () => {
     draft_of(job.value, database.state(), Clock.now()) == some(draft)
-  })
-
-  jobs.require_sent(match sent {
-    // A relay words a full mailbox or a sending limit as it does a bad address, and those pass.
-    :give_up(refusal, _) => :retry(put_off(refusal, 10m))
-    else => sent
-  })
+  }))
 }
 
 // A warning is wanted until its user falls below their rearm level, takes their address away or is
