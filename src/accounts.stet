@@ -9,7 +9,8 @@ import server/members
 import server/password_reset
 import server/saved_state
 import server/verbs { Verbs }
-import ./state { database, Name, State }
+import ./naming { Name }
+import ./state { database, State }
 import ./users { UserView }
 
 pub fn add_routes(edit router: http.Router<Text>) {

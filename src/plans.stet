@@ -3,8 +3,9 @@ import error
 import json { Json }
 import server/http { Request, Response, Staff }
 import server/verbs { Verbs }
+import ./naming { Name }
 import ./quota { Limits }
-import ./state { database, Name, State }
+import ./state { database, State }
 
 pub fn add_routes(edit router: http.Router<Text>) {
   router.read("GET /plans", list)

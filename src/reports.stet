@@ -5,8 +5,9 @@ import server/api_keys
 import server/http { Request, Response, SignedIn }
 import server/saved_state
 import server/verbs { Verbs }
+import ./naming { Name }
 import ./quota { ByteCount, Quota, Standing }
-import ./state { database, max_clock_lead, Name, Newcomers, State }
+import ./state { database, max_clock_lead, Newcomers, State }
 
 pub fn add_routes(edit router: http.Router<Text>) {
   // The body has room for every user, each with the longest name and figure.

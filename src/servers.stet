@@ -7,7 +7,8 @@ import server/api_keys
 import server/http { Request, Response, Staff }
 import server/members
 import server/verbs { Verbs }
-import ./state { database, Name }
+import ./naming { Name }
+import ./state { database }
 
 pub fn add_routes(edit router: http.Router<Text>) {
   router.read("GET /servers", list)

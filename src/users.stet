@@ -6,9 +6,10 @@ import server/members
 import server/saved_state
 import server/store
 import server/verbs { Verbs }
+import ./naming { Name }
 import ./plans
 import ./quota { Limits, Standing }
-import ./state { database, Figure, Name, State }
+import ./state { database, Figure, State }
 
 pub fn add_routes(edit router: http.Router<Text>) {
   router.read("GET /users", list)
