@@ -5,9 +5,10 @@ import server/api_keys
 import server/http { Request, Response, SignedIn }
 import server/saved_state
 import server/verbs { Verbs }
+import ./lateness { is_late, max_clock_lead }
 import ./naming { Name }
 import ./quota { ByteCount, Quota, Standing }
-import ./state { database, max_clock_lead, Newcomers, State }
+import ./state { database, Newcomers, State }
 
 pub fn add_routes(edit router: http.Router<Text>) {
   // The body has room for every user, each with the longest name and figure.
@@ -45,11 +46,14 @@ data Report is Json {
 
 data Receipt is Json {
   decisions: List<Decision> = [],
-  added: List<Text> = [],     // whom this report put on the default plan
-  unknown: List<Text> = [],   // who has no quota
-  outdated: List<Text> = [],  // whose figure was ignored, because this server has sent a newer one
-  cleared: List<Text> = [],   // who lost a figure above 0, because a complete report left them out
-  no_room: List<Text> = [],   // who is in `unknown` only because there are too many users
+  added: List<Text> = [],    // whom this report put on the default plan
+  unknown: List<Text> = [],  // who has no quota
+
+  // whose figure was ignored, because this server has sent a newer one or a newer complete report,
+  // other than from a fast clock
+  outdated: List<Text> = [],
+  cleared: List<Text> = [],  // who lost a figure above 0, because a complete report left them out
+  no_room: List<Text> = [],  // who is in `unknown` only because there are too many users
 }
 
 fn take_report(caller: SignedIn<Text>, request: Request, sent: Report) -> Response {
@@ -90,10 +94,8 @@ fn take_report(caller: SignedIn<Text>, request: Request, sent: Report) -> Respon
             and state.has_user(key.0)
             and sent.used_bytes.get(key.0) is some(bytes) {
           state.figures.row(key)?.bytes == some(bytes)
-            or ((old state).figures.row(key) is some(figure)
-              and sent.measured_at < figure.measured_at <= tx.now + 5m)
-            or ((old state).servers.row(key.1)?.complete_at is some(at)
-              and sent.measured_at < at <= tx.now + 5m)
+            or is_late(sent.measured_at, (old state).figures.row(key)?.measured_at, tx.now)
+            or is_late(sent.measured_at, (old state).servers.row(key.1)?.complete_at, tx.now)
         }
       }
     }

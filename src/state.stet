@@ -9,6 +9,7 @@ import unicode
 import server/api_keys
 import server/saved_state { Tx }
 import server/store
+import ./lateness { is_late, is_newer }
 import ./naming { Name, is_name }
 import ./quota { ByteCount, Limits, Quota, Usage }
 import ./warnings

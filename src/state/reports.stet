@@ -1,9 +1,6 @@
 // What a file server's report does to the figures.
 part of state
 
-// A time from further ahead than this would shut out the true figures that follow it.
-pub const max_clock_lead = 5m
-
 // Records the figures of the users who have quotas, and returns those whose figures were outdated.
 pub fn State.record_report(
   edit self,
@@ -12,7 +9,7 @@ pub fn State.record_report(
   measured_at: Moment,
   used_bytes: Map<Text, ByteCount>,
 ) -> List<Text> {
-  // Each figure for a user is kept, unless that server has sent a newer one, and no other changes.
+  // Each figure for a user is kept, unless it's late, and no other changes.
   claim every key: (Text, Text) {
     @figures.row(key) == (old self).figure_after(key, server, measured_at, used_bytes, tx.now)
   }
@@ -78,10 +75,9 @@ spec fn State.figure_after(
 ) -> Figure? {
   known = @figures.row(key)
   bytes = used_bytes.get(key.0) else return known
-  is_late = (known is some(figure) and measured_at < figure.measured_at <= now + 5m)
-    or (@servers.row(server)?.complete_at is some(complete_at)
-      and measured_at < complete_at <= now + 5m)
-  if key.1 == server and @has_user(key.0) and not is_late {
+  is_outdated = is_late(measured_at, known?.measured_at, now)
+    or is_late(measured_at, @servers.row(server)?.complete_at, now)
+  if key.1 == server and @has_user(key.0) and not is_outdated {
     Figure { bytes, measured_at }
   } else {
     known
@@ -90,14 +86,8 @@ spec fn State.figure_after(
 
 fn State.complete_at(self, server: Str) -> Moment? { @servers.get(server)?.complete_at }
 
-// Returns whether a saved time makes a report late. One that would be refused now can only have
-// come from a clock that was fast, and has since been put right.
-fn is_newer(saved: Moment, measured_at: Moment, now: Moment) -> Bool {
-  measured_at < saved <= now + max_clock_lead
-}
-
-// Returns false, and changes nothing, if the server has already sent a newer figure. Of two with
-// the same time, the later to arrive wins, since a server may only count whole seconds.
+// Returns false, and changes nothing, if the user's saved figure is newer, and isn't from a fast
+// clock. The caller has to rule out a newer complete report, which makes a figure late too.
 fn State.record_figure(edit self, edit tx: Tx, user: Str, server: Str, figure: Figure) -> Bool {
   claim if (old self).adds_up() { @adds_up() }
   claim @quotas.differs_only_at(old @quotas, user)
@@ -149,13 +139,9 @@ pub fn State.clear_unlisted(
   }
 
   claim @servers.differs_only_at(was.servers, server)
-  claim @servers.row(server)?.complete_at == some(
-    if was.servers.row(server)?.complete_at is some(saved) and measured_at < saved <= tx.now + 5m {
-      saved
-    } else {
-      measured_at
-    }
-  )
+  spec saved = was.servers.row(server)?.complete_at
+  claim @servers.row(server)?.complete_at
+    == if is_late(measured_at, saved, tx.now) { saved } else { some(measured_at) }
 
   claim if was.adds_up() { @adds_up() }
 
@@ -224,7 +210,7 @@ spec fn State.is_left_out(
     and @quotas.row(key.0) is not none
     and not used_bytes.has(key.0)
     and @figures.row(key) is some(figure)
-    and (figure.measured_at <= measured_at or figure.measured_at > now + 5m)
+    and not is_late(measured_at, figure.measured_at, now)
 }
 
 // Losing a figure acts on a user's quota as any other fall in their usage would.

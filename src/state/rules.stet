@@ -168,6 +168,7 @@ pub State is saved_state.Stored {
 }
 
 // Whether what was saved with that time may be replaced by something that was measured at this one.
+// It avoids `is_newer` and `max_clock_lead` on purpose, since it checks the code that uses them.
 fn gives_way(saved: Moment?, measured_at: Moment, now: Moment) -> Bool {
   time = saved else return true
   time <= measured_at or time > now + 5m
