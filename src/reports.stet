@@ -8,7 +8,7 @@ import server/verbs { Verbs }
 import ./lateness { is_late, max_clock_lead }
 import ./naming { Name }
 import ./quota { ByteCount, Quota, Standing }
-import ./state { database, Newcomers, State }
+import ./state { database, Newcomers, Report, State }
 
 pub fn add_routes(edit router: http.Router<Text>) {
   // The body has room for every user, each with the longest name and figure.
@@ -37,11 +37,17 @@ fn decision(user: Str, quota: Quota, now: Moment) -> Decision {
 }
 
 // The keys are any text, so that one odd account on a file server doesn't spoil its whole report.
-// A complete report also says that nobody else has anything on that server.
-data Report is Json {
+data ReportBody is Json {
   measured_at: Moment,
   used_bytes: Map<Text, ByteCount>,
   complete: Bool = false,
+}
+
+fn ReportBody.report_by(self, server: Str) -> Report {
+  claim result.server == server and result.measured_at == @measured_at
+  claim identical(result.used_bytes, @used_bytes) and result.is_complete == @complete
+
+  Report { server, measured_at: @measured_at, used_bytes: @used_bytes, is_complete: @complete }
 }
 
 data Receipt is Json {
@@ -56,17 +62,17 @@ data Receipt is Json {
   no_room: List<Text> = [],  // who is in `unknown` only because there are too many users
 }
 
-fn take_report(caller: SignedIn<Text>, request: Request, sent: Report) -> Response {
+fn take_report(caller: SignedIn<Text>, request: Request, sent: ReportBody) -> Response {
   database.write(request, caller, (state, tx) => {
     // The report is saved as it was sent, and the decisions are for the time when it arrived.
     claim if succeeds {
       last api_keys.team_of(_, caller) returned some(team)
-        and State.record_report(_, _, team, sent.measured_at, sent.used_bytes) returned _
+        and State.record_listed(_, _, sent.report_by(team)) returned _
     }
 
     claim if succeeds and sent.complete {
       last api_keys.team_of(_, caller) returned some(team)
-        and State.clear_unlisted(_, _, team, sent.measured_at, sent.used_bytes) returned _
+        and State.clear_unlisted(_, _, sent.report_by(team)) returned _
     }
 
     // No report changes a figure on another server.
@@ -120,11 +126,7 @@ fn take_report(caller: SignedIn<Text>, request: Request, sent: Report) -> Respon
     }
 
     claim before receipt_for(_, _, _, _, listed, _) {
-      if sent.complete {
-        State.clear_unlisted(_, _, _, _, _) returned listed
-      } else {
-        listed.is_empty()
-      }
+      if sent.complete { State.clear_unlisted(_, _, _) returned listed } else { listed.is_empty() }
     }
 
     server = api_keys.team_of(tx.members, caller) else fail error.forbidden()
@@ -143,12 +145,9 @@ fn take_report(caller: SignedIn<Text>, request: Request, sent: Report) -> Respon
       tx.log_after_commit("warn: there was no room for {count} new users in a report from {server}")
     }
 
-    outdated = state.record_report(edit tx, server, sent.measured_at, sent.used_bytes)
-    cleared: List<Text> = if sent.complete {
-      state.clear_unlisted(edit tx, server, sent.measured_at, sent.used_bytes)
-    } else {
-      []
-    }
+    report = sent.report_by(server)
+    outdated = state.record_listed(edit tx, report)
+    cleared: List<Text> = if sent.complete { state.clear_unlisted(edit tx, report) } else { [] }
 
     http.json_of(200, receipt_for(state, sent, newcomers, outdated, cleared, tx.now))
   })
@@ -156,7 +155,7 @@ fn take_report(caller: SignedIn<Text>, request: Request, sent: Report) -> Respon
 
 fn receipt_for(
   state: State,
-  sent: Report,
+  sent: ReportBody,
   newcomers: Newcomers,
   outdated: List<Text>,
   cleared: List<Text>,

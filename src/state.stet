@@ -1,7 +1,7 @@
 // The stored tables, and the changes to one user's quota. The other changes, and the rules that
 // they all have to pass, are in state/.
-part state/accounts, state/new_users, state/plans, state/reports, state/servers
-part state/rules, state/validity
+part state/accounts, state/figures, state/new_users, state/plans, state/reports, state/servers
+part state/report_specs, state/rules, state/validity
 
 import error
 import json { Json }
@@ -135,13 +135,6 @@ pub fn State.remove_user(edit self, user: Str) {
   }
 
   prove every ((owner, _), _) in @figures.entries() { owner != user }
-}
-
-// Keeps a user's usage equal to the sum of their figures. `max_servers` of the largest fit in an
-// Int.
-fn State.add_usage(edit self, edit tx: Tx, user: Str, growth: Int) {
-  quota = @quota_of(user)
-  @update_quota(edit tx, user, quota.limits, quota.used_bytes + growth)
 }
 
 // Every change to a quota comes through here, so that no crossing goes without its warning.

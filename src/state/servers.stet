@@ -40,7 +40,6 @@ pub fn State.remove_server(edit self, edit tx: Tx, server: Str) {
     }
 
     figure = @figures.get((user, server)) else continue
-    @figures.remove((user, server))
-    @add_usage(edit tx, user, -figure.bytes)
+    @drop_figure(edit tx, user, server, figure)
   }
 }
