@@ -5,10 +5,10 @@ import server/api_keys
 import server/http { Request, Response, SignedIn }
 import server/saved_state
 import server/verbs { Verbs }
-import ./lateness { is_late, max_clock_lead }
+import ./lateness { max_clock_lead }
 import ./naming { Name }
 import ./quota { ByteCount, Quota, Standing }
-import ./state { database, Newcomers, Report, State }
+import ./state { database, Report, ReportOutcome, State }
 
 pub fn add_routes(edit router: http.Router<Text>) {
   // The body has room for every user, each with the longest name and figure.
@@ -64,107 +64,56 @@ data Receipt is Json {
 
 fn take_report(caller: SignedIn<Text>, request: Request, sent: ReportBody) -> Response {
   database.write(request, caller, (state, tx) => {
-    // The report is saved as it was sent, and the decisions are for the time when it arrived.
-    claim if succeeds {
-      last api_keys.team_of(_, caller) returned some(team)
-        and State.record_listed(_, _, sent.report_by(team)) returned _
+    // The only change is to apply the report as it was sent, for the server whose key it came with.
+    claim before State.apply_report(start, _, report) {
+      identical(start, old state)
+        and last api_keys.team_of(_, caller) returned some(team)
+        and report == sent.report_by(team)
     }
 
-    claim if succeeds and sent.complete {
-      last api_keys.team_of(_, caller) returned some(team)
-        and State.clear_unlisted(_, _, sent.report_by(team)) returned _
-    }
-
-    // No report changes a figure on another server.
-    claim every api_keys.team_of(_, _) returned team {
-      every key: (Text, Text) {
-        if team != some(key.1) { state.figures.row(key) == (old state).figures.row(key) }
-      }
-    }
-
-    // One that isn't complete, or is refused, clears nobody.
-    claim every key: (Text, Text) {
-      if fails or not (sent.complete or sent.used_bytes.has(key.0)) {
-        state.figures.row(key) == (old state).figures.row(key)
-      }
+    claim if fails {
+      identical(state, old state)
+    } else {
+      any State.apply_report(end, _, _) returned _ { identical(end, state) }
     }
 
     claim if sent.complete and sent.used_bytes.is_empty() { fails }
 
-    // Whatever a clock once said, a user's new figure is shut out only by a time that's at most
-    // five minutes ahead.
-    claim every api_keys.team_of(_, _) returned team {
-      every key: (Text, Text) {
-        if succeeds
-            and team == some(key.1)
-            and state.has_user(key.0)
-            and sent.used_bytes.get(key.0) is some(bytes) {
-          state.figures.row(key)?.bytes == some(bytes)
-            or is_late(sent.measured_at, (old state).figures.row(key)?.measured_at, tx.now)
-            or is_late(sent.measured_at, (old state).servers.row(key.1)?.complete_at, tx.now)
-        }
-      }
-    }
-
-    // Only a complete report shuts out older ones, and only those that are older than it.
-    claim every name: Text {
-      state.servers.row(name)?.complete_at == (old state).servers.row(name)?.complete_at
-        or (sent.complete and state.servers.row(name)?.complete_at == some(sent.measured_at))
-    }
-
-    claim every State.add_newcomers(_, _, _) returned listed {
-      every user: Text {
-        if succeeds and state.quotas.row(user) is not none and not listed.added.has(user) {
-          (old state).quotas.row(user) is not none
-        }
-      }
-    }
-
-    claim every receipt_for(_, _, _, _, _, at) returned _ { at == tx.now }
-    claim before receipt_for(_, _, listed, _, _, _) {
-      State.add_newcomers(_, _, sent.used_bytes) returned listed
-    }
-
-    claim before receipt_for(_, _, _, _, listed, _) {
-      if sent.complete { State.clear_unlisted(_, _, _) returned listed } else { listed.is_empty() }
+    // The reply says what that did, and decides for the time when the report arrived.
+    claim before receipt_for(_, report, outcome, now) {
+      State.apply_report(_, _, report) returned outcome and now == (old tx).now
     }
 
     server = api_keys.team_of(tx.members, caller) else fail error.forbidden()
-    if sent.measured_at > tx.now + max_clock_lead {
-      fail error.bad_request("measured_at is in the future.", code: "clock_ahead")
-    }
-
-    // That's how a disk looks when it isn't mounted.
-    if sent.complete and sent.used_bytes.is_empty() {
-      fail error.bad_request("A complete report has to name someone.", code: "empty_report")
-    }
-
-    newcomers = state.add_newcomers(edit tx, sent.used_bytes)
-    if not newcomers.no_room.is_empty() {
-      count = newcomers.no_room.size
+    report = sent.report_by(server)
+    check_acceptable(report, tx.now)
+    outcome = state.apply_report(edit tx, report)
+    if not outcome.newcomers.no_room.is_empty() {
+      count = outcome.newcomers.no_room.size
       tx.log_after_commit("warn: there was no room for {count} new users in a report from {server}")
     }
 
-    report = sent.report_by(server)
-    outdated = state.record_listed(edit tx, report)
-    cleared: List<Text> = if sent.complete { state.clear_unlisted(edit tx, report) } else { [] }
-
-    http.json_of(200, receipt_for(state, sent, newcomers, outdated, cleared, tx.now))
+    http.json_of(200, receipt_for(state, report, outcome, tx.now))
   })
 }
 
-fn receipt_for(
-  state: State,
-  sent: ReportBody,
-  newcomers: Newcomers,
-  outdated: List<Text>,
-  cleared: List<Text>,
-  now: Moment,
-) -> Receipt {
-  claim result.added == newcomers.added and result.no_room == newcomers.no_room
-  claim result.cleared == cleared
+// Fails with 400 at a report that can't be trusted.
+fn check_acceptable(report: Report, now: Moment) {
+  if report.measured_at > now + max_clock_lead {
+    fail error.bad_request("measured_at is in the future.", code: "clock_ahead")
+  }
+
+  // That's how a disk looks when it isn't mounted.
+  if report.is_complete and report.used_bytes.is_empty() {
+    fail error.bad_request("A complete report has to name someone.", code: "empty_report")
+  }
+}
+
+fn receipt_for(state: State, report: Report, outcome: ReportOutcome, now: Moment) -> Receipt {
+  claim result.added == outcome.newcomers.added and result.no_room == outcome.newcomers.no_room
+  claim result.cleared == outcome.cleared
   claim every made in result.decisions { made.is_right(state, now) }
-  claim every user, _ in sent.used_bytes {
+  claim every user, _ in report.used_bytes {
     if state.has_user(user) {
       any made in result.decisions { made.user == user }
     } else {
@@ -172,12 +121,18 @@ fn receipt_for(
     }
   }
 
-  claim every user in cleared {
+  claim every user in outcome.cleared {
     any made in result.decisions { made.user == user }
   }
 
-  var receipt = Receipt { added: newcomers.added, outdated, cleared, no_room: newcomers.no_room }
-  for user, _ in sent.used_bytes {
+  var receipt = Receipt {
+    added: outcome.newcomers.added,
+    outdated: outcome.outdated,
+    cleared: outcome.cleared,
+    no_room: outcome.newcomers.no_room,
+  }
+
+  for user, _ in report.used_bytes {
     if state.has_user(user) {
       receipt.decisions.push(decision(user, state.quota_of(user), now))
     } else {
@@ -185,7 +140,7 @@ fn receipt_for(
     }
   }
 
-  for user in cleared {
+  for user in outcome.cleared {
     receipt.decisions.push(decision(user, state.quota_of(user), now))
   }
 

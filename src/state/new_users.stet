@@ -5,7 +5,7 @@ part of state
 pub data Newcomers { added: List<Text> = [], no_room: List<Text> = [] }
 
 // Puts a report's new names on the default plan, if there is one, for as long as there's room.
-pub fn State.add_newcomers(edit self, edit tx: Tx, used_bytes: Map<Text, ByteCount>) -> Newcomers {
+fn State.add_newcomers(edit self, edit tx: Tx, used_bytes: Map<Text, ByteCount>) -> Newcomers {
   claim if @default_plans.row(default_key) is some(default) {
     result == (old self).newcomers(used_bytes, default.except)
   } else {

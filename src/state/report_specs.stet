@@ -2,6 +2,52 @@
 // from the code that it checks.
 part of state
 
+spec fn spares_other_servers(before: State, after: State, report: Report) -> Bool {
+  every key: (Text, Text) {
+    if key.1 != report.server { after.figures.row(key) == before.figures.row(key) }
+  }
+}
+
+spec fn clears_only_if_complete(before: State, after: State, report: Report) -> Bool {
+  every key: (Text, Text) {
+    if not report.is_complete and not report.used_bytes.has(key.0) {
+      after.figures.row(key) == before.figures.row(key)
+    }
+  }
+}
+
+// Whatever a clock once said, a user's new figure is saved unless it's late.
+spec fn ignores_only_late_figures(
+  before: State,
+  after: State,
+  report: Report,
+  now: Moment,
+) -> Bool {
+  every user: Text {
+    if after.has_user(user) and report.used_bytes.get(user) is some(bytes) {
+      after.figures.row((user, report.server))?.bytes == some(bytes)
+        or is_late(report.measured_at, before.figures.row((user, report.server))?.measured_at, now)
+        or is_late(report.measured_at, before.servers.row(report.server)?.complete_at, now)
+    }
+  }
+}
+
+// Only a complete report shuts out others, and only those that are older than it.
+spec fn shuts_out_only_older_reports(before: State, after: State, report: Report) -> Bool {
+  every server: Text {
+    after.servers.row(server)?.complete_at == before.servers.row(server)?.complete_at
+      or (report.is_complete and after.servers.row(server)?.complete_at == some(report.measured_at))
+  }
+}
+
+spec fn adds_only(before: State, after: State, added: [Text]) -> Bool {
+  every user: Text {
+    if after.quotas.row(user) is not none and not added.has(user) {
+      before.quotas.row(user) is not none
+    }
+  }
+}
+
 // The figure that a report should leave under this user and server.
 spec fn State.figure_after(self, key: (Text, Text), report: Report, now: Moment) -> Figure? {
   known = @figures.row(key)

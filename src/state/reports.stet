@@ -9,8 +9,34 @@ pub data Report {
   is_complete: Bool,
 }
 
+// What a report did, other than to save figures.
+pub data ReportOutcome { newcomers: Newcomers, outdated: List<Text>, cleared: List<Text> }
+
+pub fn State.apply_report(edit self, edit tx: Tx, report: Report) -> ReportOutcome {
+  // It takes each of these steps, whose own claims say just what they do.
+  claim State.add_newcomers(_, _, report.used_bytes) returned result.newcomers
+  claim State.record_listed(_, _, report) returned result.outdated
+  claim if report.is_complete {
+    State.clear_unlisted(_, _, report) returned result.cleared
+  } else {
+    result.cleared.is_empty()
+  }
+
+  // Together, they do no harm.
+  claim spares_other_servers(old self, self, report)
+  claim clears_only_if_complete(old self, self, report)
+  claim ignores_only_late_figures(old self, self, report, tx.now)
+  claim shuts_out_only_older_reports(old self, self, report)
+  claim adds_only(old self, self, result.newcomers.added)
+
+  newcomers = @add_newcomers(edit tx, report.used_bytes)
+  outdated = @record_listed(edit tx, report)
+  cleared: List<Text> = if report.is_complete { @clear_unlisted(edit tx, report) } else { [] }
+  ReportOutcome { newcomers, outdated, cleared }
+}
+
 // Records the figures of the users who have quotas, and returns those whose figures were outdated.
-pub fn State.record_listed(edit self, edit tx: Tx, report: Report) -> List<Text> {
+fn State.record_listed(edit self, edit tx: Tx, report: Report) -> List<Text> {
   // Each figure for a user is kept, unless it's late, and no other changes.
   claim every key: (Text, Text) {
     @figures.row(key) == (old self).figure_after(key, report, tx.now)
@@ -72,7 +98,7 @@ fn State.complete_at(self, server: Str) -> Moment? { @servers.get(server)?.compl
 
 // Removes that server's figures for the users whom its complete report leaves out, and returns
 // those who lost more than 0, in order.
-pub fn State.clear_unlisted(edit self, edit tx: Tx, report: Report) -> List<Text> {
+fn State.clear_unlisted(edit self, edit tx: Tx, report: Report) -> List<Text> {
   spec was = old self
 
   // Just the figures that are left out are removed, and each user's quota follows.
