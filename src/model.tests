@@ -296,7 +296,7 @@ fn Trial.remove_user(edit self, user: User) {
   if @logins.swap_remove(user) is some(login) { expect login.get("/me").status() == 401 }
 }
 
-// Retires a file server, and adds another with its name.
+// Removes a file server, and adds another with its name.
 fn Trial.replace_server(edit self, server: Server) {
   expect @admin.delete("/servers/{server.name}").status() == 204
   for user in User.all {

@@ -88,8 +88,8 @@ fn take_report(caller: SignedIn<Text>, request: Request, sent: ReportBody) -> Re
     report = sent.report_by(server)
     check_acceptable(report, tx.now)
     outcome = state.apply_report(edit tx, report)
-    if not outcome.newcomers.no_room.is_empty() {
-      count = outcome.newcomers.no_room.size
+    if not outcome.new_users.no_room.is_empty() {
+      count = outcome.new_users.no_room.size
       tx.log_after_commit("warn: there was no room for {count} new users in a report from {server}")
     }
 
@@ -110,7 +110,7 @@ fn check_acceptable(report: Report, now: Moment) {
 }
 
 fn receipt_for(state: State, report: Report, outcome: ReportOutcome, now: Moment) -> Receipt {
-  claim result.added == outcome.newcomers.added and result.no_room == outcome.newcomers.no_room
+  claim result.added == outcome.new_users.added and result.no_room == outcome.new_users.no_room
   claim result.cleared == outcome.cleared
   claim every made in result.decisions { made.is_right(state, now) }
   claim every user, _ in report.used_bytes {
@@ -126,10 +126,10 @@ fn receipt_for(state: State, report: Report, outcome: ReportOutcome, now: Moment
   }
 
   var receipt = Receipt {
-    added: outcome.newcomers.added,
+    added: outcome.new_users.added,
     outdated: outcome.outdated,
     cleared: outcome.cleared,
-    no_room: outcome.newcomers.no_room,
+    no_room: outcome.new_users.no_room,
   }
 
   for user, _ in report.used_bytes {

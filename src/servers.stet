@@ -14,12 +14,12 @@ pub fn add_routes(edit router: http.Router<Text>) {
   router.read("GET /servers", list)
   router.with(members.slow, group => { group.write("POST /servers/:server/keys", add_key) })
   router.write("DELETE /servers/:server/keys/:id", revoke_key)
-  router.with(http.Options { cpu: 2s }, group => { group.write("DELETE /servers/:server", retire) })
+  router.with(http.Options { cpu: 2s }, group => { group.write("DELETE /servers/:server", remove) })
 }
 
+// Until a server has reported, its `last_report_at` is left out, and isn't null.
 data ServerView { server: Text, last_report_at: Moment?, keys: List<api_keys.Key> }
-data ServerList { servers: List<ServerView> }
-ServerList is Json { writes_null = true }
+data ServerList is Json { servers: List<ServerView> }
 
 fn list(_: Staff<Text>, request: Request) -> ServerList {
   all_members = database.members()
@@ -61,7 +61,7 @@ fn revoke_key(admin: Staff<Text>, request: Request, server: Name, id: Str) -> Re
   })
 }
 
-fn retire(admin: Staff<Text>, request: Request, server: Name) -> Response {
+fn remove(admin: Staff<Text>, request: Request, server: Name) -> Response {
   database.write(request, admin, (state, tx) => {
     _ = error.found(state.servers.get(server))
     api_keys.revoke_team_keys(edit tx, server)

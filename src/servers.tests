@@ -32,7 +32,7 @@ test "a file server's key can't do an admin's work" with scenarios {
   })
 }
 
-test "retiring a server ends its keys, and frees what users had on it" with scenarios {
+test "removing a server ends its keys, and frees what users had on it" with scenarios {
   with_server(() => {
     admin = log_in("root")
     _ = lab.set_limits(admin, "ann", 80, 100, 200)

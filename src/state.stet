@@ -88,7 +88,7 @@ pub fn State.quota_of(self, user: Str) -> Quota {
 }
 
 // Gives the user limits of their own, which takes them off any plan.
-pub fn State.set_limits(edit self, edit tx: Tx, user: Name, limits: Limits) {
+pub fn State.set_own_limits(edit self, edit tx: Tx, user: Name, limits: Limits) {
   claim @quotas.row(user)?.limits == some(limits) and @quotas.differs_only_at(old @quotas, user)
   claim identical(@figures, old @figures)
   claim if (old self).adds_up() { @adds_up() }

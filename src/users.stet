@@ -16,7 +16,7 @@ pub fn add_routes(edit router: http.Router<Text>) {
   router.read("GET /users/:user", show)
 
   // allow(mass-assignment): an admin sets every field of Limits.
-  router.write("PUT /users/:user", set_quota)
+  router.write("PUT /users/:user", set_plan_or_limits)
   router.write("DELETE /users/:user", remove)
 }
 
@@ -124,7 +124,7 @@ fn show(_: Staff<Text>, user: Name) -> UserView {
 data OnPlan is Json { plan: Text }
 
 // A body with both a plan and limits gets 400, since neither type has the other's fields.
-fn set_quota(
+fn set_plan_or_limits(
   admin: Staff<Text>,
   request: Request,
   user: Name,
@@ -133,20 +133,21 @@ fn set_quota(
   limits: http.Later<Limits>,
 ) -> Response {
   if body.read().root().get("plan") is none {
-    set_limits(admin, request, user, limits.read())
+    set_own_limits(admin, request, user, limits.read())
   } else {
     enroll(admin, request, user, on_plan.read().plan)
   }
 }
 
-fn set_limits(admin: Staff<Text>, request: Request, user: Name, limits: Limits) -> Response {
+// This takes the user off any plan.
+fn set_own_limits(admin: Staff<Text>, request: Request, user: Name, limits: Limits) -> Response {
   database.write(request, admin, (state, tx) => {
     claim if succeeds { state.quotas.row(user)?.limits == some(limits) }
     claim if succeeds { state.enrollments.row(user) is none }
     claim every view(_, shown, at) returned _ { shown == user and at == tx.now }
 
     status: u16 = if state.quotas.has(user) { 200 } else { 201 }
-    state.set_limits(edit tx, user, limits)
+    state.set_own_limits(edit tx, user, limits)
     http.json_of(status, view(state, user, tx.now))
   })
 }

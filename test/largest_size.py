@@ -56,9 +56,9 @@ def main():
 
         decisions = timed("all decisions", lambda: call(keys[0], "GET", "/decisions"))["decisions"]
         assert [each["may_write"] for each in decisions] == [False] * len(USERS)
-        timed("retiring a server", lambda: call(admin, "DELETE", f"/servers/{SERVERS[0]}", status=204))
+        timed("removing a server", lambda: call(admin, "DELETE", f"/servers/{SERVERS[0]}", status=204))
         usages = timed("all users", lambda: [user["used_bytes"] for user in all_users(admin)])
-        assert usages == [98 * LARGEST] * len(USERS)  # One server was cleared, and one retired.
+        assert usages == [98 * LARGEST] * len(USERS)  # One server was cleared, and one removed.
         assert inbox.empty()
 
         server.terminate()

@@ -2,12 +2,12 @@
 part of state
 
 // A report's new names that belong on the default plan. Each list is in order.
-pub data Newcomers { added: List<Text> = [], no_room: List<Text> = [] }
+pub data NewUsers { added: List<Text> = [], no_room: List<Text> = [] }
 
 // Puts a report's new names on the default plan, if there is one, for as long as there's room.
-fn State.add_newcomers(edit self, edit tx: Tx, used_bytes: Map<Text, ByteCount>) -> Newcomers {
+fn State.add_new_users(edit self, edit tx: Tx, used_bytes: Map<Text, ByteCount>) -> NewUsers {
   claim if @default_plans.row(default_key) is some(default) {
-    result == (old self).newcomers(used_bytes, default.except)
+    result == (old self).split_by_room(used_bytes, default.except)
   } else {
     result.added.is_empty() and result.no_room.is_empty()
   }
@@ -27,11 +27,11 @@ fn State.add_newcomers(edit self, edit tx: Tx, used_bytes: Map<Text, ByteCount>)
 
   claim if (old self).adds_up() { @adds_up() }
 
-  default = @default_plan() else return Newcomers {}
-  newcomers = @newcomers(used_bytes, default.except)
-  for done, user in newcomers.added {
+  default = @default_plan() else return NewUsers {}
+  new_users = @split_by_room(used_bytes, default.except)
+  for done, user in new_users.added {
     invariant every other: Text {
-      if newcomers.added[..done].has(other) {
+      if new_users.added[..done].has(other) {
         @enrollments.row(other)?.plan == some(default.plan)
           and @plans.row(default.plan) is some(plan)
           and @quotas.row(other) == some(Quota(plan.limits))
@@ -46,10 +46,11 @@ fn State.add_newcomers(edit self, edit tx: Tx, used_bytes: Map<Text, ByteCount>)
     @enroll(edit tx, user, default.plan)
   }
 
-  newcomers
+  new_users
 }
 
-fn State.newcomers(self, used_bytes: Map<Text, ByteCount>, except: [Text]) -> Newcomers {
+// Splits the eligible names into those that fit under `max_users` and the rest. It adds nobody.
+fn State.split_by_room(self, used_bytes: Map<Text, ByteCount>, except: [Text]) -> NewUsers {
   claim every name in result.added { @may_be_added(name, used_bytes, except) }
   claim result.added.is_sorted() and @quotas.size() + result.added.size <= max_users
 
@@ -68,13 +69,13 @@ fn State.newcomers(self, used_bytes: Map<Text, ByteCount>, except: [Text]) -> Ne
       == (@may_be_added(name, used_bytes, except) and not result.added.has(name))
   }
 
-  names = @candidates(used_bytes, except)
+  names = @eligible_names(used_bytes, except)
   fitting = min(names.size, max_users - @quotas.size())
-  Newcomers { added: copy names[..fitting], no_room: copy names[fitting..] }
+  NewUsers { added: copy names[..fitting], no_room: copy names[fitting..] }
 }
 
 // Returns, in order, the names that a report would add if there were room for them all.
-fn State.candidates(self, used_bytes: Map<Text, ByteCount>, except: [Text]) -> List<Text> {
+fn State.eligible_names(self, used_bytes: Map<Text, ByteCount>, except: [Text]) -> List<Text> {
   claim every name: Text { result.has(name) == @may_be_added(name, used_bytes, except) }
   claim result.is_sorted() and every name: Text { result.count(other => other == name) <= 1 }
 

@@ -10,11 +10,11 @@ pub data Report {
 }
 
 // What a report did, other than to save figures.
-pub data ReportOutcome { newcomers: Newcomers, outdated: List<Text>, cleared: List<Text> }
+pub data ReportOutcome { new_users: NewUsers, outdated: List<Text>, cleared: List<Text> }
 
 pub fn State.apply_report(edit self, edit tx: Tx, report: Report) -> ReportOutcome {
   // It takes each of these steps, whose own claims say just what they do.
-  claim State.add_newcomers(_, _, report.used_bytes) returned result.newcomers
+  claim State.add_new_users(_, _, report.used_bytes) returned result.new_users
   claim State.record_listed(_, _, report) returned result.outdated
   claim if report.is_complete {
     State.clear_unlisted(_, _, report) returned result.cleared
@@ -27,12 +27,12 @@ pub fn State.apply_report(edit self, edit tx: Tx, report: Report) -> ReportOutco
   claim clears_only_if_complete(old self, self, report)
   claim ignores_only_late_figures(old self, self, report, tx.now)
   claim shuts_out_only_older_reports(old self, self, report)
-  claim adds_only(old self, self, result.newcomers.added)
+  claim adds_only(old self, self, result.new_users.added)
 
-  newcomers = @add_newcomers(edit tx, report.used_bytes)
+  new_users = @add_new_users(edit tx, report.used_bytes)
   outdated = @record_listed(edit tx, report)
   cleared: List<Text> = if report.is_complete { @clear_unlisted(edit tx, report) } else { [] }
-  ReportOutcome { newcomers, outdated, cleared }
+  ReportOutcome { new_users, outdated, cleared }
 }
 
 // Records the figures of the users who have quotas, and returns those whose figures were outdated.
