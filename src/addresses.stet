@@ -28,12 +28,8 @@ fn send_code(mailer: Mailer, address: smtp.Address, code: Str) {
   claim before Mailer.send(_, letter, _) { letter.to == address and letter.text == code_text(code) }
 
   subject = "Confirm your address for disk quota warnings"
-  jobs.require_sent(mailer.send(Letter {
-    kind: :code,
-    to: address,
-    subject,
-    text: code_text(code),
-  }))
+  letter = Letter { kind: :code, to: address, subject, text: code_text(code) }
+  jobs.require_sent(mailer.send(letter))
 }
 
 fn code_text(code: Str) -> Text {
